@@ -1,0 +1,116 @@
+// One judge's ranking. A candidate is known by their position in the jury's list.
+
+// A lower level is better, and candidates on one level are tied. Only the order of the levels
+// matters, so there may be gaps between them.
+pub type Standing = unplaced | abstained | ranked(level: Int)
+
+// `standings` only grows when it has to, so a candidate past its end is unplaced.
+pub type Lane { pub judge: Text, pub readonly standings: List<Standing> = [] }
+
+pub type Move =
+  | to_bottom  // alone, below everyone who's ranked
+  | up         // out of a tie, or else past the group above
+  | down       // out of a tie, or else past the group below
+  | tie        // into the group above, which is the last group for someone who isn't ranked
+  | abstain
+  | unplace
+
+pub fn Lane.new(judge: Str) -> Lane { Lane { judge } }
+
+pub fn Lane.standing(self, candidate: Size) -> Standing { @standings.get(candidate) else :unplaced }
+
+pub fn Lane.is_ranked(self, candidate: Size) -> Bool { @standing(candidate) is :ranked(_) }
+
+pub fn Lane.prefers(self, better: Size, worse: Size) -> Bool {
+  // A judge has no say between two candidates without ranking both.
+  claim if result { @is_ranked(better) and @is_ranked(worse) }
+
+  @standing(better) is :ranked(high) and @standing(worse) is :ranked(low) and high < low
+}
+
+// Returns the ranked candidates from best to worst, with those who are tied in one group.
+pub fn Lane.groups(self) -> List<List<Size>> {
+  var levels = @levels().sorted()
+  levels.dedup()
+  levels.map(level => @candidates_with(:ranked(level), @standings.size))
+}
+
+pub fn Lane.candidates_with(self, standing: Standing, candidate_count: Size) -> List<Size> {
+  var found = List<Size>()
+  for candidate in 0..candidate_count {
+    if @standing(candidate) == standing { found.push(candidate) }
+  }
+
+  found
+}
+
+// A move that has nowhere to go, such as up from the top, does nothing.
+pub fn Lane.apply(edit self, candidate: Size, move: Move) {
+  // What the judge said about everyone else stays as it was.
+  claim agree_except_on(self, old self, candidate)
+  claim if move is :abstain { @standing(candidate) is :abstained }
+
+  levels = @levels()
+  own: Int? = if @standing(candidate) is :ranked(level) { level } else { none }
+  is_tied = levels.count(level => own == level) > 1
+  above = levels.filter(level => own is none or own is some(mine) and level < mine).max()
+  below = levels.filter(level => own is some(mine) and level > mine).min()
+  match move {
+    :to_bottom => @insert(candidate, if levels.max() is some(last) { last + 1 } else { 0 })
+    :up => if own is some(mine) {
+      if is_tied {
+        @insert(candidate, mine)
+      } else if above is some(next) {
+        @insert(candidate, next)
+      }
+    }
+    :down => if own is some(mine) {
+      if is_tied {
+        @insert(candidate, mine + 1)
+      } else if below is some(next) {
+        @insert(candidate, next + 1)
+      }
+    }
+    :tie => if above is some(level) { @set(candidate, :ranked(level)) }
+    :abstain => @set(candidate, :abstained)
+    :unplace => @set(candidate, :unplaced)
+  }
+}
+
+pub spec fn agree_except_on(a: Lane, b: Lane, moved: Size) -> Bool {
+  a.judge == b.judge
+    and (every x: Size {
+      x == moved
+        or a.is_ranked(x) == b.is_ranked(x)
+          and (a.standing(x) is :abstained) == (b.standing(x) is :abstained)
+    })
+    and every x: Size, y: Size {
+      x == moved or y == moved or a.prefers(x, y) == b.prefers(x, y)
+    }
+}
+
+// Returns the level of each ranked candidate.
+fn Lane.levels(self) -> List<Int> {
+  @standings.filter_map(standing => if standing is :ranked(level) { some(level) } else { none })
+}
+
+// Gives the candidate a level to themselves, and pushes down whoever was on it or below it.
+fn Lane.insert(edit self, candidate: Size, level: Int) {
+  claim agree_except_on(self, old self, candidate)
+
+  for edit standing in @standings {
+    if standing is :ranked(other) and other >= level { standing = :ranked(other + 1) }
+  }
+
+  @set(candidate, :ranked(level))
+}
+
+fn Lane.set(edit self, candidate: Size, standing: Standing) {
+  claim @judge == old @judge
+  claim every x: Size {
+    @standing(x) == if x == candidate { standing } else { (old self).standing(x) }
+  }
+
+  @standings.grow_to(candidate + 1, :unplaced)
+  @standings[candidate] = standing
+}
