@@ -20,3 +20,8 @@ pub fn letters(candidates: [Size]) -> Text {
 }
 
 pub fn picture_of(lane: Lane) -> Text { lane.groups().map(group => letters(group)).join(" ") }
+
+// Lanes are separated by commas.
+pub fn lanes_of(pictures: Str) -> List<Lane> {
+  pictures.split(',').map(picture => lane_of(picture))
+}
