@@ -1,0 +1,64 @@
+// Who has to stand above whom, given the majorities that have been accepted so far.
+
+pub type Precedence { pub readonly size: Size, rows: List<List<Bool>> }
+  claim @rows.size == @size and every row in @rows { row.size == @size }
+
+pub fn Precedence.new(size: Size) -> Precedence {
+  claim result.size == size
+  claim every a in 0..size, b in 0..size { not result.is_above(a, b) }
+
+  Precedence { size, rows: List.filled(size, List.filled(size, false)) }
+}
+
+pub fn Precedence.is_above(self, a: Size, b: Size) -> Bool { @rows[a][b] }
+
+pub fn Precedence.is_at_or_above(self, a: Size, b: Size) -> Bool { a == b or @is_above(a, b) }
+
+// Says that there are no circles, and that whoever is above someone is above all who are below
+// them.
+pub spec fn Precedence.is_consistent(self) -> Bool {
+  (every a in 0..@size { not @is_above(a, a) })
+    and every a in 0..@size, b in 0..@size, c in 0..@size {
+      if @is_above(a, b) and @is_above(b, c) { @is_above(a, c) }
+    }
+}
+
+// Puts the winner and all who are above them over the loser and all who are below them.
+pub fn Precedence.add(edit self, winner: Size, loser: Size) {
+  proved require winner < @size and loser < @size
+  proved require @is_consistent() and not @is_at_or_above(loser, winner)
+
+  claim @size == old @size
+  claim every a in 0..@size, b in 0..@size {
+    @is_above(a, b)
+      == ((old self).is_above(a, b)
+        or (old self).is_at_or_above(a, winner) and (old self).is_at_or_above(loser, b))
+  }
+
+  claim @is_consistent()
+
+  if @is_above(winner, loser) { return }
+
+  var lower = copy @rows[loser]
+  lower[loser] = true
+  spec before = @rows
+  for a, edit row in @rows {
+    invariant @rows.size == @size and every x in 0..@size { @rows[x].size == @size }
+    invariant every x in a..@size { @rows[x] == before[x] }
+    invariant every x in 0..a, b in 0..@size {
+      @rows[x][b] == (before[x][b] or (x == winner or before[x][winner]) and lower[b])
+    }
+
+    // Passing over those who are already above the loser keeps a whole count to cubic time.
+    if (a == winner or row[winner]) and not row[loser] { include(edit row, lower) }
+  }
+}
+
+fn include(edit row: List<Bool>, extra: [Bool]) {
+  require row.size == extra.size
+
+  claim row.size == old row.size
+  claim every b in 0..row.size { row[b] == ((old row)[b] or extra[b]) }
+
+  for b, is_extra in extra { row[b] = row[b] or is_extra }
+}
