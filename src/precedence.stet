@@ -23,6 +23,19 @@ pub spec fn Precedence.is_consistent(self) -> Bool {
     }
 }
 
+// Returns one of these candidates who has none of the others above them. There always is one.
+pub spec fn Precedence.highest(self, candidates: [Size]) -> Size {
+  require @is_consistent() and candidates.size > 0
+  require every candidate in candidates { candidate < @size }
+
+  claim candidates.has(result) and every other in candidates { not @is_above(other, result) }
+
+  last = candidates[candidates.size - 1]
+  if candidates.size == 1 { return last }
+  best = @highest(candidates[..candidates.size - 1])
+  if @is_above(last, best) { last } else { best }
+}
+
 // Puts the winner and all who are above them over the loser and all who are below them.
 pub fn Precedence.add(edit self, winner: Size, loser: Size) {
   proved require winner < @size and loser < @size

@@ -1,0 +1,145 @@
+// The combined order, by the method of ranked pairs.
+import ./chains
+import ./decisions { Decision, decide, skips_only_circles }
+import ./lane { Lane }
+import ./precedence { Precedence }
+import ./tally { beats, is_in_running }
+
+// `passed_over` has the others whom the accepted majorities allowed in this place. If there are
+// any, the tie rule chose.
+pub data Place { candidate: Size, passed_over: List<Size> }
+
+// The decisions are in the order that they were taken, and the places begin with the first.
+pub data Ranking { decisions: List<Decision>, places: List<Place> }
+
+pub fn rank(lanes: [Lane], candidate_count: Size) -> Ranking {
+  // Every majority is taken, strongest first, and is skipped only if it would close a circle.
+  claim tally.lists_majorities(
+    lanes,
+    candidate_count,
+    result.decisions.map(decision => decision.majority),
+  )
+  claim skips_only_circles(result.decisions)
+
+  // Each candidate whom some judge has ranked gets one place, and nobody else gets any.
+  claim every candidate: Size {
+    has_place(result.places, candidate)
+      == (candidate < candidate_count and is_in_running(lanes, candidate))
+  }
+
+  claim has_no_repeats(result.places)
+
+  // The winner of a majority is placed above its loser exactly if that majority was accepted.
+  claim every decision in result.decisions, i in 0..result.places.size, j in 0..result.places.size {
+    if result.places[i].candidate == decision.majority.winner
+        and result.places[j].candidate == decision.majority.loser {
+      (i < j) == decision.is_accepted()
+    }
+  }
+
+  // Anyone who beats every rival head to head comes first.
+  claim every champion in 0..candidate_count {
+    if beats_every_rival(lanes, candidate_count, champion) {
+      result.places.size > 0 and result.places[0].candidate == champion
+    }
+  }
+
+  (taken, order) = decide(tally.majorities(lanes, candidate_count), candidate_count)
+  places = fill_places(order, candidates_in_running(lanes, candidate_count))
+
+  prove every decision in taken { tally.is_majority(lanes, candidate_count, decision.majority) }
+  prove every at, decision in taken {
+    if decision.is_accepted() {
+      order.is_above(decision.majority.winner, decision.majority.loser)
+    } else {
+      order.is_above(decision.majority.loser, decision.majority.winner)
+    }
+  } by {
+    chains.verdict_stands(taken, at)
+  }
+
+  prove every champion in 0..candidate_count {
+    if beats_every_rival(lanes, candidate_count, champion) {
+      places.size > 0 and places[0].candidate == champion
+    }
+  } by {
+    prove every decision in taken { decision.majority.loser != champion }
+    prove has_place(places, champion) and has_place(places, places[0].candidate)
+    spec first = places[0].candidate
+    chains.chain_ends_in_a_defeat(taken, first, champion)
+    prove not order.is_above(first, champion)
+    prove first == champion
+      or tally.has_pair(taken.map(decision => decision.majority), champion, first)
+    prove first == champion or order.is_above(champion, first)
+  }
+
+  Ranking { decisions: taken, places }
+}
+
+pub spec fn has_place(places: [Place], candidate: Size) -> Bool {
+  any place in places { place.candidate == candidate }
+}
+
+pub spec fn has_no_repeats(places: [Place]) -> Bool {
+  every i in 0..places.size, j in 0..i { places[i].candidate != places[j].candidate }
+}
+
+pub spec fn beats_every_rival(lanes: [Lane], candidate_count: Size, champion: Size) -> Bool {
+  is_in_running(lanes, champion) and every rival in 0..candidate_count {
+    if rival != champion and is_in_running(lanes, rival) { beats(lanes, champion, rival) }
+  }
+}
+
+fn candidates_in_running(lanes: [Lane], candidate_count: Size) -> List<Size> {
+  claim every candidate: Size {
+    result.has(candidate) == (candidate < candidate_count and is_in_running(lanes, candidate))
+  }
+
+  var found = List<Size>()
+  for candidate in 0..candidate_count {
+    if is_in_running(lanes, candidate) { found.push(candidate) }
+  }
+
+  found
+}
+
+// Gives each place in turn to someone who has nobody left above them. Of several, the tie rule
+// takes the earliest in the tie-break order.
+fn fill_places(order: Precedence, candidates: [Size]) -> List<Place> {
+  proved require order.is_consistent() and every candidate in candidates { candidate < order.size }
+
+  claim every candidate: Size { has_place(result, candidate) == candidates.has(candidate) }
+  claim has_no_repeats(result)
+  claim every i in 0..result.size, j in i..result.size {
+    not order.is_above(result[j].candidate, result[i].candidate)
+  }
+
+  var places = List<Place>(), remaining = copy candidates
+  while not remaining.is_empty() {
+    invariant every candidate: Size {
+      candidates.has(candidate) == (has_place(places, candidate) or remaining.has(candidate))
+    }
+
+    invariant every place in places, other in remaining {
+      other != place.candidate and not order.is_above(other, place.candidate)
+    }
+
+    invariant every candidate in remaining { candidate < order.size }
+    invariant every place in places { place.candidate < order.size }
+    invariant has_no_repeats(places)
+    invariant every i in 0..places.size, j in i..places.size {
+      not order.is_above(places[j].candidate, places[i].candidate)
+    }
+
+    unbeaten =
+      remaining.filter(candidate => remaining.all(other => not order.is_above(other, candidate)))
+
+    // So the panic below can't happen.
+    prove unbeaten.has(order.highest(remaining))
+    chosen = unbeaten.min() else panic("accepted majorities never form a circle")
+    places.push(Place { candidate: chosen, passed_over: unbeaten.filter(other => other != chosen) })
+    remaining.retain(other => other != chosen)
+  }
+
+  places
+}
