@@ -1,22 +1,98 @@
-// Who is auditioning.
+// Who is auditioning, who is judging, and what each judge said.
+import random
 import unicode
+import ./lane { Lane, Move }
 
-pub data Candidate { name: Text }
+// A late candidate was added after the tie-break order was fixed.
+pub data Candidate { name: Text, is_late: Bool = false }
 
-pub type Jury { pub readonly candidates: List<Candidate> = [] }
+pub type Jury {
+  // This is the tie-break order, and lanes refer to candidates by their positions in it.
+  pub readonly candidates: List<Candidate> = [],
+  pub readonly lanes: List<Lane> = [],
+  pub readonly is_order_fixed: Bool = false,
+}
+  // No lane has anything in it until the tie-break order is fixed.
+  claim @is_order_fixed or every lane in @lanes { lane.standings.is_empty() }
+
+  // From then on it stays fixed. A late candidate may join the end, and one name may be corrected.
+  claim every method {
+    if old @is_order_fixed {
+      @is_order_fixed and keeps_order(old @candidates, @candidates)
+    }
+  }
+
+spec fn keeps_order(before: [Candidate], after: [Candidate]) -> Bool {
+  before.size <= after.size
+    and every i in 0..before.size, j in 0..i { before[i] == after[i] or before[j] == after[j] }
+}
 
 pub table Refusal  | message: Str {
   blank_name       | "A name can't be blank."
   unprintable_name | "A name can't hold control characters."
   name_taken       | "That name is already on the list."
+  order_fixed      | "The tie-break order is fixed, so it can't be changed."
+  order_not_fixed  | "The tie-break order has to be fixed before a lane is filled in."
 }
 
 pub fn Jury.new() -> Jury { Jury {} }
 
 pub fn Jury.candidate_names(self) -> List<Text> { @candidates.map(candidate => candidate.name) }
 
+pub fn Jury.judge_names(self) -> List<Text> { @lanes.map(lane => lane.judge) }
+
+pub fn Jury.name(self, candidate: Size) -> Str { @candidates[candidate].name }
+
 pub fn Jury.add_candidate(edit self, typed: Str) {
-  @candidates.push(Candidate { name: checked_name(typed, @candidate_names()) })
+  name = checked_name(typed, @candidate_names())
+  @candidates.push(Candidate { name, is_late: @is_order_fixed })
+}
+
+pub fn Jury.rename_candidate(edit self, candidate: Size, typed: Str) {
+  var others = @candidate_names()
+  others.remove(candidate)
+  @candidates[candidate].name = checked_name(typed, others)
+}
+
+pub fn Jury.remove_candidate(edit self, candidate: Size) {
+  if @is_order_fixed { fail Refusal.order_fixed }
+  @candidates.remove(candidate)
+}
+
+pub fn Jury.swap_candidates(edit self, a: Size, b: Size) {
+  if @is_order_fixed { fail Refusal.order_fixed }
+  @candidates.swap(a, b)
+}
+
+pub fn Jury.draw_lots(edit self, edit rng: random.Rng) {
+  if @is_order_fixed { fail Refusal.order_fixed }
+  rng.shuffle(edit @candidates)
+}
+
+pub fn Jury.fix_order(edit self) { @is_order_fixed = true }
+
+pub fn Jury.add_judge(edit self, typed: Str) {
+  @lanes.push(Lane.new(checked_name(typed, @judge_names())))
+}
+
+pub fn Jury.rename_judge(edit self, judge: Size, typed: Str) {
+  var others = @judge_names()
+  others.remove(judge)
+  @lanes[judge].judge = checked_name(typed, others)
+}
+
+pub fn Jury.remove_judge(edit self, judge: Size) { @lanes.remove(judge) }
+
+pub fn Jury.arrange(edit self, judge: Size, candidate: Size, move: Move) {
+  require judge < @lanes.size and candidate < @candidates.size
+
+  // No other lane changes, and nor does what this judge said about anyone else.
+  claim @lanes.size == old @lanes.size
+  claim every other in 0..@lanes.size { other == judge or @lanes[other] == (old @lanes)[other] }
+  claim lane.agree_except_on(@lanes[judge], (old @lanes)[judge], candidate)
+
+  if not @is_order_fixed { fail Refusal.order_not_fixed }
+  @lanes[judge].apply(candidate, move)
 }
 
 // Returns the name as it's stored, if a reader could tell it from all of the others.

@@ -6,3 +6,52 @@ test "a name is trimmed, and has to be printable and new" {
   expect jury.add_candidate("ZOË") fails :name_taken
   expect jury.candidate_names() == ["Zoë"]
 }
+
+fn trio() -> Jury {
+  var jury = Jury.new()
+  for name in ["Ada", "Ben", "Cleo"] { jury.add_candidate(name) }
+  for name in ["Ito", "Roth"] { jury.add_judge(name) }
+  jury
+}
+
+test "a name can be corrected, but not to someone else's" {
+  var jury = trio()
+  jury.rename_candidate(0, "ADA")
+  jury.rename_judge(1, "Ben")
+  expect jury.rename_candidate(0, "ben") fails :name_taken
+  expect jury.rename_judge(1, "ito") fails :name_taken
+  expect jury.candidate_names() == ["ADA", "Ben", "Cleo"] and jury.judge_names() == ["Ito", "Ben"]
+}
+
+test "the tie-break order is arranged first, and the lanes afterward" {
+  var jury = trio(), rng = random.new(1)
+  expect jury.arrange(0, 0, :to_bottom) fails :order_not_fixed
+  jury.swap_candidates(0, 2)
+  jury.remove_candidate(1)
+
+  jury.fix_order()
+  jury.arrange(1, 0, :to_bottom)
+  expect jury.swap_candidates(0, 1) fails :order_fixed
+  expect jury.remove_candidate(0) fails :order_fixed
+  expect jury.draw_lots(edit rng) fails :order_fixed
+  expect jury.candidate_names() == ["Cleo", "Ada"] and jury.lanes[1].is_ranked(0)
+}
+
+test "a late candidate joins the end of the order, unplaced" {
+  var jury = trio()
+  jury.fix_order()
+  jury.add_candidate("Dev")
+  expect jury.candidates[3] == Candidate { name: "Dev", is_late: true }
+  expect not jury.candidates[2].is_late and jury.lanes[0].standing(3) is :unplaced
+}
+
+test "drawing lots can give any order" {
+  var jury = trio(), rng = random.new(1), seen = Set<List<Text>>()
+  for _ in 0..100 {
+    jury.draw_lots(edit rng)
+    expect jury.candidate_names().sorted() == ["Ada", "Ben", "Cleo"]
+    seen.add(jury.candidate_names())
+  }
+
+  expect seen.size == 6
+}
