@@ -1,29 +1,49 @@
 // The state of the interface, and what the chair can do to it. This module knows nothing about the
 // terminal.
-import ./jury { Jury }
+import ./jury { Jury, Refusal }
+import ./worksheet { Worksheet }
+
+pub type Role = candidate | judge
+
+pub type Dialog = add_name | rename | confirm_fixing
 
 pub type App {
-  pub readonly jury: Jury,
-  // The name that's being typed, while its dialog is open.
-  pub typed_name: Text? = none,
+  pub readonly sheet: Worksheet,
+  // The cursor is on one candidate and one judge. Each is 0 while there are none.
+  pub candidate: Size = 0,
+  pub judge: Size = 0,
+  // Which of the roster's two lists takes the keys.
+  pub role: Role = :candidate,
+  pub dialog: Dialog? = none,
+  pub typed_name: Text = "",
   // What the last key led to, if that needs saying.
   pub notice: Text = "",
 }
 
-pub fn App.new(take jury: Jury) -> App { App { jury } }
+pub fn App.new(take jury: Jury) -> App { App { sheet: Worksheet.new(jury) } }
 
-// The dialog stays open for the next name, until an empty one is entered.
-pub fn App.submit_name(edit self) {
-  typed = @typed_name else return
-  if typed.is_empty() {
-    @typed_name = none
-    return
-  }
+pub fn App.jury(self) -> read Jury { @sheet.jury.value }
 
-  @jury.add_candidate(typed) catch refusal {
+// Returns false if the change is refused, and the notice then says why.
+pub fn App.change(edit self, action: fn(edit Jury) fails Refusal) -> Bool {
+  @sheet.change(action) catch refusal {
     @notice = refusal.message
-    return
+    return false
   }
 
-  @typed_name = ""
+  @keep_cursor_in_range()
+  true
 }
+
+pub fn App.undo(edit self) {
+  @notice = if @sheet.undo() { "Undone." } else { "There's nothing to undo." }
+  @keep_cursor_in_range()
+}
+
+fn App.keep_cursor_in_range(edit self) {
+  @candidate = stepped(@candidate, 0, @jury().candidates.size)
+  @judge = stepped(@judge, 0, @jury().lanes.size)
+}
+
+// Moves a cursor through a list, and stops at either end.
+pub fn stepped(at: Size, step: Int, count: Size) -> Size { Size(max(min(at + step, count - 1), 0)) }

@@ -1,8 +1,9 @@
-// What the screen shows, and what each key does. The view runs again after every key, so the state
-// changes only inside a handler.
+// What surrounds every screen. The view runs again after every key, so the state changes only
+// inside a handler.
 import extra/term_ui as ui
-import extra/tui { Style }
 import ./app { App }
+import ./screens/roster
+import ./screens/widgets
 
 pub fn show(edit app: App) {
   // A notice lasts until the next key.
@@ -11,24 +12,15 @@ pub fn show(edit app: App) {
     false
   })
 
-  ui.panel("Candidates", height: :fill, () => {
-    for candidate in app.jury.candidates { ui.label(candidate.name) }
-  })
+  roster.show(edit app)
+  if ui.is_pressed(:char('u')) { app.undo() }
+  if ui.is_pressed(:char('q')) { ui.quit() }
 
-  if ui.is_pressed(:char('a'), help: "add") { app.typed_name = "" }
-  if ui.is_pressed(:char('q'), help: "quit") { ui.quit() }
+  if app.notice.is_empty() {
+    widgets.key_hints([("u", "undo"), ("q", "quit")])
+  } else {
+    ui.text(app.notice, style: widgets.warning)
+  }
 
-  ui.label(app.notice, style: Style { color: :yellow, bold: true })
-  ui.key_help()
-  if app.typed_name is not none { name_dialog(edit app) }
-}
-
-fn name_dialog(edit app: App) {
-  ui.dialog("name", "New candidate", () => {
-    if edit app.typed_name is some(typed) and ui.text_input("name", edit typed) {
-      app.submit_name()
-    }
-
-    if ui.is_pressed(:escape, help: "close") { app.typed_name = none }
-  })
+  roster.show_dialog(edit app)
 }

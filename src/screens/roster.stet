@@ -1,0 +1,175 @@
+// The screen for entering the candidates and the judges, and for fixing the tie-break order.
+import random
+import extra/term_ui as ui
+import /src/app { App, stepped }
+import /src/jury { Jury }
+import ./widgets { Row }
+
+pub fn show(edit app: App) {
+  ui.row(() => {
+    state = if app.jury().is_order_fixed { "fixed" } else { "not fixed" }
+    title = "Candidates (tie-break order {state})"
+    widgets.row_panel(title, candidate_rows(app), app.role is :candidate, :weighted(3))
+    widgets.row_panel("Judges", judge_rows(app), app.role is :judge, :weighted(2))
+  })
+
+  if not app.jury().is_order_fixed {
+    ui.text(
+      "Add the candidates and the judges. Then arrange or draw the tie-break order, which favors "
+        + "whoever is earlier in it, and fix it to open the lanes.",
+      style: widgets.muted,
+    )
+  }
+
+  widgets.key_hints(hints(app))
+  handle_keys(edit app)
+}
+
+fn hints(app: App) -> List<(Str, Str)> {
+  names: List<(Str, Str)> = [("←→", "list"), ("a", "add"), ("r", "rename"), ("x", "remove")]
+  if app.jury().is_order_fixed { return names }
+  names + [("K J", "move"), ("d", "draw lots"), ("f", "fix order")]
+}
+
+fn candidate_rows(app: App) -> List<Row> {
+  var rows = List<Row>()
+  for at, candidate in app.jury().candidates {
+    note = if candidate.is_late { " (added late)" } else { "" }
+    text = "{"{at + 1}".pad_start(3)} {candidate.name}{note}"
+    rows.push(Row { text, has_cursor: at == app.candidate })
+  }
+
+  rows
+}
+
+fn judge_rows(app: App) -> List<Row> {
+  var rows = List<Row>()
+  for at, lane in app.jury().lanes {
+    rows.push(Row { text: " {lane.judge}", has_cursor: at == app.judge })
+  }
+
+  rows
+}
+
+fn handle_keys(edit app: App) {
+  if widgets.horizontal_step() is some(step) {
+    app.role = if step < 0 { :candidate } else { :judge }
+  }
+
+  if widgets.vertical_step() is some(step) { move_cursor(edit app, step) }
+  if ui.is_pressed(:char('a')) { (app.dialog, app.typed_name) = (:add_name, "") }
+
+  if name_at_cursor(app) is some(name) {
+    if ui.is_pressed(:char('r')) { (app.dialog, app.typed_name) = (:rename, name) }
+    if ui.is_pressed(:char('x')) { remove(edit app, name) }
+  }
+
+  if app.jury().is_order_fixed or app.jury().candidates.is_empty() { return }
+
+  if app.role is :candidate {
+    if widgets.is_move_up_pressed() { move_candidate(edit app, -1) }
+    if widgets.is_move_down_pressed() { move_candidate(edit app, 1) }
+  }
+
+  if ui.is_pressed(:char('d')) {
+    var rng = random.new(Random.below(Int.max_value()))
+    _ = app.change(jury => jury.draw_lots(edit rng))
+  }
+
+  if ui.is_pressed(:char('f')) { app.dialog = :confirm_fixing }
+}
+
+fn name_at_cursor(app: App) -> Text? {
+  match app.role {
+    :candidate => app.jury().candidates.get(app.candidate)?.name
+    :judge => app.jury().lanes.get(app.judge)?.judge
+  }
+}
+
+fn move_cursor(edit app: App, step: Int) {
+  match app.role {
+    :candidate => app.candidate = stepped(app.candidate, step, app.jury().candidates.size)
+    :judge => app.judge = stepped(app.judge, step, app.jury().lanes.size)
+  }
+}
+
+fn move_candidate(edit app: App, step: Int) {
+  from = app.candidate
+  to = stepped(from, step, app.jury().candidates.size)
+  if app.change(jury => jury.swap_candidates(from, to)) { app.candidate = to }
+}
+
+fn remove(edit app: App, name: Str) {
+  (role, candidate, judge) = (app.role, app.candidate, app.judge)
+  is_removed = app.change(jury => match role {
+    :candidate => jury.remove_candidate(candidate)
+    :judge => jury.remove_judge(judge)
+  })
+
+  if is_removed { app.notice = "{name} is removed. Press u to undo that." }
+}
+
+pub fn show_dialog(edit app: App) {
+  match app.dialog else return {
+    :add_name => name_dialog(edit app, "New {app.role.name}")
+    :rename => name_dialog(edit app, "Rename the {app.role.name}")
+    :confirm_fixing => fixing_dialog(edit app)
+  }
+}
+
+fn name_dialog(edit app: App, title: Str) {
+  ui.dialog("name", title, () => {
+    if ui.text_input(
+      "name",
+      edit app.typed_name,
+      placeholder: "Type a name and Enter, or Esc to close",
+    ) {
+      submit_name(edit app)
+    }
+
+    if ui.is_pressed(:escape) { app.dialog = none }
+  })
+}
+
+// When adding, the dialog stays open for the next name, until an empty one is entered.
+fn submit_name(edit app: App) {
+  (typed, role, candidate, judge) = (app.typed_name, app.role, app.candidate, app.judge)
+  if typed.is_empty() {
+    app.dialog = none
+  } else if app.dialog == :rename {
+    is_renamed = app.change(jury => match role {
+      :candidate => jury.rename_candidate(candidate, typed)
+      :judge => jury.rename_judge(judge, typed)
+    })
+
+    if is_renamed { app.dialog = none }
+  } else {
+    is_added = app.change(jury => match role {
+      :candidate => jury.add_candidate(typed)
+      :judge => jury.add_judge(typed)
+    })
+
+    if not is_added { return }
+    app.typed_name.clear()
+    match role {
+      :candidate => app.candidate = app.jury().candidates.size - 1
+      :judge => app.judge = app.jury().lanes.size - 1
+    }
+  }
+}
+
+fn fixing_dialog(edit app: App) {
+  ui.dialog("fix", "Fix the tie-break order?", () => {
+    ui.text(
+      "This can't be undone. Candidates can't be moved or removed afterward, and any who are "
+        + "added go to the end."
+    )
+    if ui.is_pressed(:char('y')) {
+      _ = app.change(jury => jury.fix_order())
+      app.dialog = none
+    }
+
+    if ui.is_pressed(:char('n')) or ui.is_pressed(:escape) { app.dialog = none }
+    widgets.key_hints([("y", "fix it"), ("n", "not yet")])
+  })
+}
