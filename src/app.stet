@@ -3,12 +3,18 @@
 import ./jury { Jury, Refusal }
 import ./worksheet { Worksheet }
 
+pub table Screen | key: Char | title: Str {
+  roster         | '1'       | "Roster"
+  lanes          | '2'       | "Lanes"
+}
+
 pub type Role = candidate | judge
 
 pub type Dialog = add_name | rename | confirm_fixing
 
 pub type App {
   pub readonly sheet: Worksheet,
+  pub screen: Screen,
   // The cursor is on one candidate and one judge. Each is 0 while there are none.
   pub candidate: Size = 0,
   pub judge: Size = 0,
@@ -20,7 +26,10 @@ pub type App {
   pub notice: Text = "",
 }
 
-pub fn App.new(take jury: Jury) -> App { App { sheet: Worksheet.new(jury) } }
+pub fn App.new(take jury: Jury) -> App {
+  screen: Screen = if jury.is_order_fixed { :lanes } else { :roster }
+  App { sheet: Worksheet.new(jury), screen }
+}
 
 pub fn App.jury(self) -> read Jury { @sheet.jury.value }
 
@@ -38,6 +47,12 @@ pub fn App.change(edit self, action: fn(edit Jury) fails Refusal) -> Bool {
 pub fn App.undo(edit self) {
   @notice = if @sheet.undo() { "Undone." } else { "There's nothing to undo." }
   @keep_cursor_in_range()
+}
+
+// Moves the cursor through all of the candidates, in the order that a screen shows them.
+pub fn App.step_through(edit self, shown: [Size], step: Int) {
+  at = shown.find(@candidate) else panic("a screen shows every candidate")
+  @candidate = shown[stepped(at, step, shown.size)]
 }
 
 fn App.keep_cursor_in_range(edit self) {

@@ -1,4 +1,5 @@
-// Lanes for tests, written with a letter for each candidate.
+// Lanes and juries for tests, written with a letter for each candidate.
+import ./jury { Jury }
 import ./lane { Lane }
 
 // "AB C" ties A with B, and puts C below them. The judge abstains on any letters after a slash.
@@ -24,4 +25,31 @@ pub fn picture_of(lane: Lane) -> Text { lane.groups().map(group => letters(group
 // Lanes are separated by commas.
 pub fn lanes_of(pictures: Str) -> List<Lane> {
   pictures.split(',').map(picture => lane_of(picture))
+}
+
+const candidate_names: List<Text> = ["Ada", "Ben", "Cleo", "Dev", "Eva", "Finn", "Gus", "Hana"]
+
+// The candidates' names begin with their letters, and the judges are Judge 1, Judge 2 and so on.
+pub fn jury_with(lanes: [Lane], candidate_count: Size) -> Jury {
+  var jury = Jury.new()
+  for name in candidate_names[..candidate_count] { jury.add_candidate(name) }
+  jury.fix_order()
+  for judge, lane in lanes {
+    jury.add_judge("Judge {judge + 1}")
+    for group in lane.groups() {
+      for at, candidate in group {
+        jury.arrange(judge, candidate, if at == 0 { :to_bottom } else { :tie })
+      }
+    }
+
+    for candidate in lane.candidates_with(:abstained, candidate_count) {
+      jury.arrange(judge, candidate, :abstain)
+    }
+  }
+
+  jury
+}
+
+pub fn jury_of(pictures: Str, candidate_count: Size) -> Jury {
+  jury_with(lanes_of(pictures), candidate_count)
 }

@@ -1,7 +1,9 @@
 // What surrounds every screen. The view runs again after every key, so the state changes only
 // inside a handler.
 import extra/term_ui as ui
-import ./app { App }
+import extra/tui { Run, Style }
+import ./app { App, Screen }
+import ./screens/lanes
 import ./screens/roster
 import ./screens/widgets
 
@@ -12,15 +14,34 @@ pub fn show(edit app: App) {
     false
   })
 
-  roster.show(edit app)
+  header(app)
+  match app.screen {
+    :roster => roster.show(edit app)
+    :lanes => lanes.show(edit app)
+  }
+
+  for screen in Screen.all {
+    if ui.is_pressed(:char(screen.key)) { app.screen = screen }
+  }
+
   if ui.is_pressed(:char('u')) { app.undo() }
   if ui.is_pressed(:char('q')) { ui.quit() }
 
   if app.notice.is_empty() {
-    widgets.key_hints([("u", "undo"), ("q", "quit")])
+    widgets.key_hints([("↑↓←→", "cursor"), ("u", "undo"), ("q", "quit")])
   } else {
     ui.text(app.notice, style: widgets.warning)
   }
 
   roster.show_dialog(edit app)
+}
+
+fn header(app: App) {
+  var runs: List<Run> = [Run { text: "The Jury's Ranking ", style: Style { bold: true } }]
+  for screen in Screen.all {
+    style = if screen == app.screen { Style { ..widgets.accent, reverse: true } } else { Style {} }
+    runs.push(Run { text: " {screen.key} {screen.title} ", style })
+  }
+
+  ui.styled_text(runs, wraps: false)
 }

@@ -26,7 +26,7 @@ pub fn show(edit app: App) {
 }
 
 fn hints(app: App) -> List<(Str, Str)> {
-  names: List<(Str, Str)> = [("←→", "list"), ("a", "add"), ("r", "rename"), ("x", "remove")]
+  names: List<(Str, Str)> = [("a", "add"), ("r", "rename"), ("x", "remove")]
   if app.jury().is_order_fixed { return names }
   names + [("K J", "move"), ("d", "draw lots"), ("f", "fix order")]
 }
@@ -167,6 +167,7 @@ fn fixing_dialog(edit app: App) {
     if ui.is_pressed(:char('y')) {
       _ = app.change(jury => jury.fix_order())
       app.dialog = none
+      if not app.jury().lanes.is_empty() { (app.screen, app.judge, app.candidate) = (:lanes, 0, 0) }
     }
 
     if ui.is_pressed(:char('n')) or ui.is_pressed(:escape) { app.dialog = none }

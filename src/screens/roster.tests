@@ -28,7 +28,7 @@ test "names can be moved, corrected and removed, and that can be undone" {
 
 test "fixing the order asks first, and then nothing changes it" {
   expect not after("fn").is_order_fixed
-  expect after("fy").is_order_fixed and after("fyKdxuuK") == after("fy")
+  expect after("fy").is_order_fixed and after("fy1KdxuuK") == after("fy")
 }
 
 test "a long list scrolls to the cursor" {
@@ -37,5 +37,5 @@ test "a long list scrolls to the cursor" {
   var chair = Chair.new(jury)
   screen = chair.press("j".repeat(39))
   expect screen.contains("↑ more") and screen.contains("↓ more")
-  expect ui.highlighted_text(chair.render()).trim() == "40 Player 40"
+  expect ui.highlighted_text(chair.render()).trim() == "1 Roster\n40 Player 40"
 }

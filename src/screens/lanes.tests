@@ -1,0 +1,53 @@
+import /src/jury { Jury }
+import /src/samples { jury_of, picture_of }
+import ./chair { Chair }
+
+fn lanes_after(pictures: Str, keys: Str) -> Text {
+  var chair = Chair.new(jury_of(pictures, 4))
+  _ = chair.press(keys)
+  chair.app.jury().lanes.map(lane => picture_of(lane)).join(",")
+}
+
+test "the lanes stay shut until the order is fixed" {
+  var chair = Chair.new(Jury.new())
+  expect chair.press("aAda\r\rlaIto\r\r2\r").contains("The lanes open once")
+  expect chair.press("1fy").contains("To place")
+}
+
+test "a lane is entered from the top, and the cursor goes on to whoever is waiting" {
+  expect lanes_after("", "\r\r\r\r") == "A B C D"
+  expect lanes_after("", "jj\r=x\r") == "CD A"
+  expect lanes_after(",", "j\r\rl\r\r") == "B C,A B"
+}
+
+test "the cursor follows a candidate who is moved" {
+  expect lanes_after("A B C D", "JJ") == "B C A D"
+  expect lanes_after("A B C D", "jjjKK=") == "AD B C"
+  expect lanes_after("A B C D,D C B A", "jl\x7f") == "A B C D,D C A"
+  expect lanes_after("A B C D", "xu") == "A B C D"
+}
+
+test "a lane shows its ties, who is left to place, and who is left out" {
+  var chair = Chair.new(jury_of("BCD A/F", 6), (40, 16))
+  expect chair.press("").lines()[1..13].join("\n") == """
+    ╭ Judge 1 ─────────╮╭ Combined ────────╮
+    │ 1┌ Ben           ││ 1* Ben           │
+    │  │ Cleo          ││ 2* Cleo          │
+    │  └ Dev           ││ 3  Dev           │
+    │ 4  Ada           ││ 4  Ada           │
+    │                  ││                  │
+    │To place          ││* by the tie rule │
+    │    Eva           ││                  │
+    │                  ││                  │
+    │Abstains on       ││                  │
+    │    Finn          ││                  │
+    ╰──────────────────╯╰──────────────────╯
+    """
+}
+
+test "the lanes scroll sideways to the judge with the cursor" {
+  var chair = Chair.new(jury_of(",,,,,,", 4))
+  expect chair.press("").contains("› Judge 3")
+  screen = chair.press("llllll")
+  expect screen.contains("‹ Judge 5") and screen.contains("Judge 7")
+}
