@@ -43,6 +43,10 @@ pub fn Jury.judge_names(self) -> List<Text> { @lanes.map(lane => lane.judge) }
 
 pub fn Jury.name(self, candidate: Size) -> Str { @candidates[candidate].name }
 
+pub fn Jury.names(self, candidates: [Size]) -> List<Text> {
+  candidates.map(candidate => @candidates[candidate].name)
+}
+
 pub fn Jury.add_candidate(edit self, typed: Str) {
   name = checked_name(typed, @candidate_names())
   @candidates.push(Candidate { name, is_late: @is_order_fixed })

@@ -1,0 +1,82 @@
+// A jury as it's saved. The file uses names, so that a person can read it and prepare it by hand.
+import json { Json }
+import ./jury { Jury, Refusal }
+import ./lane { Move }
+
+data Saved {
+  // In the tie-break order, which goes on with the late candidates.
+  candidates: List<Text>,
+  late_candidates: List<Text> = [],
+  is_order_fixed: Bool,
+  judges: List<SavedLane>,
+}
+
+// `ranking` goes from best to worst, with those who are tied in one group.
+data SavedLane { name: Text, ranking: List<List<Text>> = [], abstains_on: List<Text> = [] }
+
+Saved is Json { is_saved = true }
+
+pub data Invalid { reason: Text }
+
+pub fn encode(jury: Jury) -> Text {
+  saved = Saved {
+    candidates: jury.candidates.filter(entry => not entry.is_late).map(entry => entry.name),
+    late_candidates: jury.candidates.filter(entry => entry.is_late).map(entry => entry.name),
+    is_order_fixed: jury.is_order_fixed,
+    judges: jury.lanes.map(lane => SavedLane {
+      name: lane.judge,
+      ranking: lane.groups().map(group => jury.names(group)),
+      abstains_on: jury.names(lane.candidates_with(:abstained, jury.candidates.size)),
+    }),
+  }
+
+  json.pretty(json.encode(saved)) + "\n"
+}
+
+// Everything is entered again as the chair would enter it, so a file has to meet the same rules.
+pub fn decode(bytes: [u8]) -> Jury {
+  saved = json.decode_saved<Saved>(bytes) catch e { fail Invalid { reason: "{e}" } }
+  if not saved.is_order_fixed and not saved.late_candidates.is_empty() {
+    fail Invalid { reason: "there are late candidates, but the tie-break order isn't fixed" }
+  }
+
+  var jury = Jury.new()
+  for name in saved.candidates {
+    jury.add_candidate(name) catch e { fail refused(name, e) }
+  }
+
+  if saved.is_order_fixed { jury.fix_order() }
+  for name in saved.late_candidates {
+    jury.add_candidate(name) catch e { fail refused(name, e) }
+  }
+
+  for judge, lane in saved.judges {
+    jury.add_judge(lane.name) catch e { fail refused(lane.name, e) }
+    for group in lane.ranking {
+      for at, name in group {
+        enter(edit jury, judge, name, if at == 0 { :to_bottom } else { :tie })
+      }
+    }
+
+    for name in lane.abstains_on { enter(edit jury, judge, name, :abstain) }
+  }
+
+  jury
+}
+
+fn enter(edit jury: Jury, judge: Size, name: Str, move: Move) {
+  judge_name = jury.lanes[judge].judge
+  candidate = jury.candidates.find_where(entry => entry.name == name) else fail Invalid {
+    reason: "the lane of {judge_name} has {json.quote(name)}, who isn't a candidate",
+  }
+
+  if jury.lanes[judge].standing(candidate) is not :unplaced {
+    fail Invalid { reason: "the lane of {judge_name} has {json.quote(name)} twice" }
+  }
+
+  jury.arrange(judge, candidate, move) catch e { fail refused(judge_name, e) }
+}
+
+fn refused(name: Str, refusal: Refusal) -> Invalid {
+  Invalid { reason: "{json.quote(name)}: {refusal.message}" }
+}

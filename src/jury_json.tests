@@ -1,0 +1,46 @@
+import ./model { lane_from, random_jury }
+import ./samples { jury_of, jury_with, picture_of }
+
+test "a file that's written by hand is read" {
+  jury = decode(`
+    {"candidates": ["Ada", "Ben", "Cleo"], "late_candidates": ["Dev"], "is_order_fixed": true,
+     "judges": [{"name": "Ito", "ranking": [["Dev"], ["Ada", "Cleo"]], "abstains_on": ["Ben"]}]}
+    `)
+  expect picture_of(jury.lanes[0]) == "D AC" and jury.lanes[0].standing(1) is :abstained
+  expect jury.candidates.map(candidate => candidate.is_late) == [false, false, false, true]
+}
+
+test "a jury reads back as it was" (seed: u32) {
+  var jury = jury_with(random_jury(seed, 6).map(scores => lane_from(scores)), 6)
+  jury.add_candidate(`"Late" \ Zoë`)
+  expect decode(encode(jury)) == jury
+}
+
+test "so does one whose order isn't fixed" {
+  var jury = Jury.new()
+  jury.add_candidate("Ada")
+  jury.add_judge("Ito")
+  expect decode(encode(jury)) == jury
+}
+
+fn problem(from: Str, to: Str) -> Text {
+  valid = `{"candidates":["Ada","Ben"],"is_order_fixed":true,"judges":[{"name":"Ito","ranking":[["Ada"]]}]}`
+  _ = decode(valid.replace(from, to)) catch invalid { return invalid.reason }
+  "none"
+}
+
+test "a file that breaks a rule is refused, with the reason" {
+  expect problem(`[["Ada"]]`, `[["Ada"],["Ada"]]`) == `the lane of Ito has "Ada" twice`
+  expect problem(`]]`, `]],"abstains_on":["Ada"]`) == `the lane of Ito has "Ada" twice`
+  expect problem(`[["Ada"]]`, `[["Eva"]]`) == `the lane of Ito has "Eva", who isn't a candidate`
+  expect problem("Ben", "ada") == `"ada": That name is already on the list.`
+  expect problem("true", "false").contains("has to be fixed before")
+  expect problem("true", `false,"late_candidates":["Eva"]`).contains("late candidates")
+  expect problem("ranking", "rankings").starts_with(`"judges[0].*": isn't known`)
+}
+
+test "a damaged file is read or refused, and never causes a panic" (at: u16, byte: u8) {
+  var bytes = encode(jury_of("AB C/D, D A", 4)).into_bytes()
+  bytes[at % bytes.size] = byte
+  _ = decode(bytes) catch _ { return }
+}
