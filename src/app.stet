@@ -24,6 +24,8 @@ pub type App {
   pub typed_name: Text = "",
   // What the last key led to, if that needs saying.
   pub notice: Text = "",
+  // Why the work isn't on the disk. This stays on the screen until a save succeeds.
+  pub save_problem: Text? = none,
 }
 
 pub fn App.new(take jury: Jury) -> App {

@@ -1,26 +1,50 @@
-// jury
+// jury JURY
 //
-// Combines the rankings of an audition jury.
+// Combines the rankings of an audition jury, on a full screen.
 import cli
 import io
 import screen_io { ScreenIo }
+import system
 import terminal
 import extra/term_ui as ui
 import ./app { App }
-import ./jury { Jury }
+import ./jury_file { JuryFile }
+import ./jury_json
 import ./view
 
 // Combines the rankings of an audition jury.
-data Options is cli.Cli {}
+data Options {
+  jury: cli.File,  // keeps the names and the lanes, and is saved as you work
+}
+
+Options is cli.Cli { jury as "JURY" }
 
 // How long the program has to finish after a signal such as SIGTERM.
 const time_to_stop = 5s
+const save_interval = 200ms
+
+// With `uses_alt`, a key that came just after Esc would be lost.
+const screen_options = ui.Options { uses_mouse: false, uses_alt: false }
+
+type State { app: App, file: JuryFile }
+
+// After a failure, it isn't known what the file would hold after a power cut.
+fn State.needs_saving(self) -> Bool {
+  @app.sheet.jury != @file.jury or @app.save_problem is not none
+}
+
+// The chair can work on after a failure. The screen shows it, and the save is tried again.
+fn State.save(edit self) {
+  @app.save_problem = none
+  @file.save(@app.sheet.jury) catch e { @app.save_problem = e.unquoted() }
+}
 
 // Takes over the terminal, runs the view until it ends, and then puts the terminal back.
-fn run_on_screen(edit app: App) -> ui.Ending {
+fn run_on_screen(edit state: State) -> ui.Ending {
   (ending, received) = terminal.full_screen(time_to_stop, screen => with ScreenIo = screen.io() {
-    ui.run(edit app, (edit draft, edit provider) => with ui.View = edit provider {
-      view.show(edit draft)
+    ui.run(edit state, screen_options, (edit draft, edit provider) => with ui.View = edit provider {
+      view.show(edit draft.app)
+      if draft.needs_saving() and ui.every("save", save_interval) { draft.save() }
     })
   })
 
@@ -30,15 +54,31 @@ fn run_on_screen(edit app: App) -> ui.Ending {
 }
 
 fn main() -> u8 {
-  _ = cli.read<Options>("jury") catch e { return cli.report(e) }
-  var app = App.new(Jury.new())
-  ending = run_on_screen(edit app) catch e {
-    return io.report(1, "jury: can't use the terminal: {e}")
+  options = cli.read<Options>("jury") catch e { return cli.report(e) }
+  file = JuryFile.open(options.jury.path()) catch e {
+    return match e {
+      io.Error(problem) => io.report(1, "jury: {problem}")
+      jury_json.Invalid(invalid) => io.report(
+        1,
+        "jury: {options.jury} doesn't hold a jury: {system.unquoted_line(invalid.reason)}",
+      )
+    }
   }
 
-  // Save the user's work however it ended, but act on what they chose only after a quit.
-  match ending {
+  var state = State { app: App.new(file.jury.value), file }
+  exit_code: u8 = match run_on_screen(edit state) {
     :quit => 0
     :interrupted => 130  // as a shell reports Ctrl-C
+  } catch e {
+    io.report(1, "jury: can't use the terminal: {e}")
   }
+
+  // The work is saved however the screen ended.
+  if state.needs_saving() { state.save() }
+  if state.app.save_problem is some(problem) {
+    Console.print(jury_json.encode(state.app.jury()))
+    return io.report(1, "jury: not saved, so it's printed above: {system.unquoted_line(problem)}")
+  }
+
+  exit_code
 }

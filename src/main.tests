@@ -1,38 +1,141 @@
-// These tests run the real main on a fake terminal. Time is simulated, so waiting takes no time.
-import sockets { FakeSignals }
-import system { FakeEnv, FakeLog, FakeStdin, FakeStdout }
-import unix { FakeTerminal }
-
-with Env = FakeEnv.new(),
-  Log = FakeLog.new(),
-  Signals = FakeSignals.new(),
-  Stdin = FakeStdin { input: [], stays_open: true },
-  Stdout, Console = FakeStdout.new(),
-  Terminal = FakeTerminal.new()
-
-test "q quits, and the terminal is put back" {
-  // If the q were lost, the program would rightly keep running.
-  run_as_written()
-  Stdin.after(1s, "aAda\r\r")
-  Stdin.after(2s, "q")
-  expect main() == 0 and Terminal.mode is :normal
-  expect Stdout.out.contains("Candidates")
+// These tests run the real main on a simulated machine, where waiting takes no time.
+import tasks
+import extra/tui
+import server/scenarios {
+  HostProcess, becomes_true, main_host, read_file, run_command, start_command, write_file,
 }
 
-test "Ctrl-C isn't a success" {
-  run_as_written()
-  Stdin.after(1s, "\x03")
-  expect main() == 130
+const arguments = "jury.json"
+
+fn on_a_machine(scene: fn()) { scenarios.run(main, autostart: false, scene) }
+
+fn screen(program: HostProcess) -> Text {
+  var pane = tui.Pane.new(80, 24, 0)
+  _ = pane.push(program.terminal_output().bytes)
+  pane.frame(0).text()
 }
 
-test "the terminal is put back after SIGTERM" {
-  run_as_written()  // If the signal were lost, the program would rightly keep running.
-  Signals.after(1s, :term)
-  _ = main()
-  expect Terminal.mode is :normal and Signals.exit_signal == :term
+// Types the keys, and waits for the screen to show the text.
+fn press(program: HostProcess, keys: Str, expected: Str) {
+  program.type_text(keys)
+  expect becomes_true(2s, () => screen(program).contains(expected))
 }
 
-test "it says so if there's no terminal" {
-  Terminal.attached = false
-  expect main() == 1 and Log.lines.any(line => line.contains("can't use the terminal"))
+fn start() -> HostProcess {
+  program = start_command(arguments, has_terminal: true)
+  press(program, "", "The Jury's Ranking")
+  program
+}
+
+fn quit(program: HostProcess) -> Int? {
+  program.type_text("q")
+  program.wait_for_exit(5s)
+}
+
+fn saved_names() -> List<Text> {
+  jury_json.decode(read_file("jury.json") else return []).candidate_names()
+}
+
+test "the work is saved on quitting, and the next run carries on from it" with scenarios {
+  on_a_machine(() => {
+    first = start()
+    first.type_text("aAda\rBen\r\rlaIto\r\rfyj\r")
+    expect quit(first) == 0
+
+    second = start()
+    press(second, "", " 1  Ben")
+    expect quit(second) == 0
+  })
+}
+
+test "Ctrl-C isn't a success, but the work is saved" with scenarios {
+  on_a_machine(() => {
+    program = start()
+    program.type_text("aAda\r\x03")
+    expect program.wait_for_exit(5s) == 130 and saved_names() == ["Ada"]
+  })
+}
+
+test "a signal saves the work, and puts the terminal back" with scenarios {
+  on_a_machine(() => {
+    program = start()
+    press(program, "aAda\r\r", "1 Ada")
+    program.signal(:term)
+    expect program.wait_for_exit(10s) == 143 and saved_names() == ["Ada"]
+    expect program.terminal_output().contains("\x1b[?1049l")
+  })
+}
+
+test "a change is on the disk within a second, even if the program is killed" with scenarios {
+  on_a_machine(() => {
+    program = start()
+    press(program, "aAda\r\r", "1 Ada")
+    _ = tasks.sleep(1s)
+    program.signal(:kill)
+    expect saved_names() == ["Ada"]
+  })
+}
+
+test "a full disk is shown until a save works" with scenarios {
+  on_a_machine(() => {
+    program = start()
+    main_host().edit_disk(disk => disk.free_bytes = 0)
+    press(program, "aAda\r\r", "Not saved")
+    press(program, "j", "Not saved")
+
+    main_host().edit_disk(disk => disk.free_bytes = 1 << 20)
+    expect becomes_true(2s, () => not screen(program).contains("Not saved"))
+    expect saved_names() == ["Ada"] and quit(program) == 0
+  })
+}
+
+test "a save that fails at any of its syncs works the next time" with scenarios {
+  on_a_machine(() => {
+    program = start()
+    working_syncs = each(0, 1)
+    main_host().edit_disk(disk => disk.syncs_before_failure = working_syncs)
+    press(program, "aAda\r\r", "Not saved")
+
+    main_host().edit_disk(disk => disk.syncs_before_failure = none)
+    press(program, "aBen\r\r", "2 Ben")
+    expect quit(program) == 0 and saved_names() == ["Ada", "Ben"]
+  })
+}
+
+test "of two copies at once, one saves, and the other prints its work" with scenarios {
+  on_a_machine(() => {
+    (first, second) = (start(), start())
+    first.type_text("aAda\r\r")
+    second.type_text("aBen\r\r")
+    expect becomes_true(
+      2s,
+      () => [first, second].any(each_one => screen(each_one).contains("Not saved")),
+    )
+
+    (kept, refused, lost_name) = if saved_names() == ["Ada"] {
+      (first, second, "Ben")
+    } else {
+      (second, first, "Ada")
+    }
+
+    expect quit(refused) == 1 and quit(kept) == 0
+    expect saved_names().size == 1 and not saved_names().has(lost_name)
+    expect (refused.stdout() + refused.terminal_output()).contains("\"{lost_name}\"")
+  })
+}
+
+test "a file that isn't a jury is left alone" with scenarios {
+  on_a_machine(() => {
+    write_file("jury.json", "shopping list")
+    outcome = run_command(arguments)
+    expect outcome.exit_code == 1 and outcome.stderr.contains("doesn't hold a jury")
+    expect read_file("jury.json") == "shopping list"
+  })
+}
+
+test "it says so if there's no terminal" with scenarios {
+  on_a_machine(() => {
+    outcome = run_command(arguments)
+    expect outcome.exit_code == 1 and outcome.stderr.contains("can't use the terminal")
+  })
 }

@@ -15,6 +15,10 @@ pub fn show(edit app: App) {
   })
 
   header(app)
+  if app.save_problem is some(problem) {
+    ui.text("Not saved: {problem}", style: Style { color: :red, bold: true })
+  }
+
   match app.screen {
     :roster => roster.show(edit app)
     :lanes => lanes.show(edit app)
