@@ -12,6 +12,10 @@ pub data Place { candidate: Size, passed_over: List<Size> }
 // The decisions are in the order that they were taken, and the places begin with the first.
 pub data Ranking { decisions: List<Decision>, places: List<Place> }
 
+pub fn Ranking.place_of(self, candidate: Size) -> Size? {
+  @places.find_where(place => place.candidate == candidate)
+}
+
 pub fn rank(lanes: [Lane], candidate_count: Size) -> Ranking {
   // Every majority is taken, strongest first, and is skipped only if it would close a circle.
   claim tally.lists_majorities(
