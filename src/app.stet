@@ -6,6 +6,7 @@ import ./worksheet { Worksheet }
 pub table Screen | key: Char | title: Str {
   roster         | '1'       | "Roster"
   lanes          | '2'       | "Lanes"
+  places         | '3'       | "Ranking"
 }
 
 pub type Role = candidate | judge
@@ -20,6 +21,8 @@ pub type App {
   pub judge: Size = 0,
   // Which of the roster's two lists takes the keys.
   pub role: Role = :candidate,
+  // The candidates whose positions are being explained, who are two at most.
+  pub selected: List<Size> = [],
   pub dialog: Dialog? = none,
   pub typed_name: Text = "",
   // What the last key led to, if that needs saying.
@@ -57,8 +60,29 @@ pub fn App.step_through(edit self, shown: [Size], step: Int) {
   @candidate = shown[stepped(at, step, shown.size)]
 }
 
+// Returns every candidate, ending with those who have no place.
+pub fn App.in_ranked_order(self) -> List<Size> {
+  var shown = @sheet.ranking.places.map(place => place.candidate)
+  for candidate in 0..@jury().candidates.size { shown.push_unique(candidate) }
+  shown
+}
+
+// A third candidate replaces the second, so that the first can be compared with each in turn.
+pub fn App.toggle_selection(edit self) {
+  if @selected.find(@candidate) is some(at) {
+    @selected.remove(at)
+  } else {
+    @selected.truncate(1)
+    @selected.push(@candidate)
+  }
+}
+
 fn App.keep_cursor_in_range(edit self) {
-  @candidate = stepped(@candidate, 0, @jury().candidates.size)
+  // Until the order is fixed, a change may give a candidate's number to someone else.
+  if not @jury().is_order_fixed { @selected.clear() }
+  count = @jury().candidates.size
+  @selected.retain(candidate => candidate < count)
+  @candidate = stepped(@candidate, 0, count)
   @judge = stepped(@judge, 0, @jury().lanes.size)
 }
 

@@ -9,6 +9,8 @@ import ./tally { beats, is_in_running }
 // any, the tie rule chose.
 pub data Place { candidate: Size, passed_over: List<Size> }
 
+pub fn Place.is_by_tie_rule(self) -> Bool { not @passed_over.is_empty() }
+
 // The decisions are in the order that they were taken, and the places begin with the first.
 pub data Ranking { decisions: List<Decision>, places: List<Place> }
 

@@ -15,7 +15,7 @@ pub fn uses_in(ranking: Ranking) -> List<Use> {
   }
 
   for at, place in ranking.places {
-    if not place.passed_over.is_empty() { found.push(:open_place(at)) }
+    if place.is_by_tie_rule() { found.push(:open_place(at)) }
   }
 
   found

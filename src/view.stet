@@ -4,6 +4,7 @@ import extra/term_ui as ui
 import extra/tui { Run, Style }
 import ./app { App, Screen }
 import ./screens/lanes
+import ./screens/places
 import ./screens/roster
 import ./screens/widgets
 
@@ -22,6 +23,7 @@ pub fn show(edit app: App) {
   match app.screen {
     :roster => roster.show(edit app)
     :lanes => lanes.show(edit app)
+    :places => places.show(edit app)
   }
 
   for screen in Screen.all {

@@ -66,22 +66,17 @@ fn lane_rows(app: App, lane: Lane) -> List<Row> {
 
 fn add_section(edit rows: List<Row>, app: App, title: Str, candidates: [Size], style: Style) {
   if candidates.is_empty() { return }
-  if not rows.is_empty() { rows.push(Row { text: "" }) }
-  rows.push(Row { text: title, style: Style { ..style, italic: true } })
+  widgets.add_heading(edit rows, title, style)
   for candidate in candidates { rows.push(candidate_row(app, "    ", candidate, style)) }
 }
 
 fn combined_rows(app: App) -> List<Row> {
   var rows = List<Row>()
   for at, place in app.sheet.ranking.places {
-    mark = if place.passed_over.is_empty() { " " } else { "*" }
-    rows.push(candidate_row(app, "{"{at + 1}".pad_start(2)}{mark} ", place.candidate, Style {}))
+    rows.push(candidate_row(app, "{widgets.place_number(at, place)} ", place.candidate, Style {}))
   }
 
-  if app.sheet.ranking.places.any(place => not place.passed_over.is_empty()) {
-    rows.extend([Row { text: "" }, Row { text: "* by the tie rule", style: widgets.muted }])
-  }
-
+  widgets.add_tie_rule_legend(edit rows, app.sheet.ranking.places)
   rows
 }
 

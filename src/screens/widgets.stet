@@ -1,6 +1,7 @@
 // The pieces that the screens share.
 import extra/term_ui as ui
 import extra/tui { Frame, Run, Style }
+import /src/ranking { Place }
 
 pub const muted = Style { dim: true }
 pub const accent = Style { color: :cyan, bold: true }
@@ -9,6 +10,21 @@ pub const warning = Style { color: :yellow }
 const no_break_space = "\u{a0}"
 
 pub data Row { text: Text, style: Style = Style {}, has_cursor: Bool = false }
+
+pub fn add_heading(edit rows: List<Row>, title: Str, style: Style) {
+  if not rows.is_empty() { rows.push(Row { text: "" }) }
+  rows.push(Row { text: title, style: Style { ..style, italic: true } })
+}
+
+pub fn place_number(at: Size, place: Place) -> Text {
+  "{at + 1}".pad_start(2) + if place.is_by_tie_rule() { "*" } else { " " }
+}
+
+pub fn add_tie_rule_legend(edit rows: List<Row>, places: [Place]) {
+  if places.any(place => place.is_by_tie_rule()) {
+    add_heading(edit rows, "* by the tie rule", muted)
+  }
+}
 
 // A list in a box, which scrolls to keep the row with the cursor in view.
 pub fn row_panel(title: Str, rows: [Row], is_active: Bool, width: ui.Length = :fill) {
@@ -61,9 +77,13 @@ pub fn key_hints(hints: [(Str, Str)]) {
 }
 
 // These return how far an arrow, or its vi key, asks the cursor to go.
-pub fn vertical_step() -> Int? {
+pub fn arrow_step() -> Int? {
   if ui.is_pressed(:up) or ui.is_pressed(:char('k')) { return -1 }
-  if ui.is_pressed(:down) or ui.is_pressed(:char('j')) { return 1 }
+  if ui.is_pressed(:down) or ui.is_pressed(:char('j')) { 1 } else { none }
+}
+
+pub fn vertical_step() -> Int? {
+  if arrow_step() is some(step) { return step }
   if ui.is_pressed(:page_up) { return -10 }
   if ui.is_pressed(:page_down) { 10 } else { none }
 }
