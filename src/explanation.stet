@@ -64,7 +64,7 @@ fn reasons(jury: Jury, found: Grounds, high: Size, upper: Size, lower: Size) -> 
   }
 }
 
-fn no_majority(jury: Jury, a: Size, b: Size) -> Text {
+pub fn no_majority(jury: Jury, a: Size, b: Size) -> Text {
   if not jury.lanes.any(lane => lane.is_ranked(a) and lane.is_ranked(b)) {
     return "No judge has ranked both."
   }

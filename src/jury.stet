@@ -47,6 +47,13 @@ pub fn Jury.names(self, candidates: [Size]) -> List<Text> {
   candidates.map(candidate => @candidates[candidate].name)
 }
 
+// Returns the names of the judges who have neither ranked nor abstained on some candidate.
+pub fn Jury.unfinished_judges(self) -> List<Text> {
+  @lanes
+    .filter(lane => not lane.candidates_with(:unplaced, @candidates.size).is_empty())
+    .map(lane => lane.judge)
+}
+
 pub fn Jury.add_candidate(edit self, typed: Str) {
   name = checked_name(typed, @candidate_names())
   @candidates.push(Candidate { name, is_late: @is_order_fixed })
