@@ -58,9 +58,10 @@ fn wrapped(line: Str) -> Text {
 }
 
 fn order_lines(jury: Jury, ranking: Ranking) -> List<Text> {
+  helped = tie_rule.helped(ranking)
   var lines = List<Text>()
   for at, place in ranking.places {
-    note = if place.is_by_tie_rule() { " (by the tie rule)" } else { "" }
+    note = if helped.has(place.candidate) { " (helped by the tie rule)" } else { "" }
     lines.push("{at + 1}. {jury.name(place.candidate)}{note}")
   }
 

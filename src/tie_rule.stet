@@ -28,3 +28,18 @@ pub fn Use.is_decisive(self) -> Bool {
     :open_place(_) => true
   }
 }
+
+// Returns the candidates whom the rule put ahead of someone, either by giving them an open place or
+// by skipping a majority against them.
+pub fn helped(ranking: Ranking) -> Set<Size> {
+  var candidates = Set<Size>()
+  for decision in ranking.decisions {
+    if decision.verdict is :lost_tie { candidates.add(decision.majority.loser) }
+  }
+
+  for place in ranking.places {
+    if place.is_by_tie_rule() { candidates.add(place.candidate) }
+  }
+
+  candidates
+}

@@ -21,3 +21,8 @@ test "equal majorities are reported even if their order changed nothing" {
 test "each place that's left open is reported" {
   expect summary("ABC", 3) == ["place 1", "place 2"]
 }
+
+test "the rule helps whoever it saves from a defeat, or gives an open place" {
+  expect helped(rank(lanes_of("A B C DE, B C A DE, C A B DE"), 5)).keys() == [0, 3]
+  expect helped(rank(lanes_of("A B, C A, C A, B C, B C, B C"), 3)).is_empty()
+}

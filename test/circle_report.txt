@@ -1,9 +1,9 @@
 THE JURY'S RANKING
 ==================
-1. Ada
+1. Ada (helped by the tie rule)
 2. Ben
 3. Cleo
-4. Dev (by the tie rule)
+4. Dev (helped by the tie rule)
 5. Eva
 
 Nobody beats every rival head to head.

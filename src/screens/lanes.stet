@@ -3,6 +3,7 @@ import extra/term_ui as ui
 import extra/tui { Style }
 import /src/app { App, stepped }
 import /src/lane { Lane, Move }
+import /src/tie_rule
 import ./widgets { Row }
 
 const min_lane_columns = 19
@@ -71,12 +72,14 @@ fn add_section(edit rows: List<Row>, app: App, title: Str, candidates: [Size], s
 }
 
 fn combined_rows(app: App) -> List<Row> {
+  helped = tie_rule.helped(app.sheet.ranking)
   var rows = List<Row>()
   for at, place in app.sheet.ranking.places {
-    rows.push(candidate_row(app, "{widgets.place_number(at, place)} ", place.candidate, Style {}))
+    number = widgets.place_number(at, helped.has(place.candidate))
+    rows.push(candidate_row(app, "{number} ", place.candidate, Style {}))
   }
 
-  widgets.add_tie_rule_legend(edit rows, app.sheet.ranking.places)
+  if not helped.is_empty() { widgets.add_tie_rule_legend(edit rows) }
   rows
 }
 

@@ -36,7 +36,7 @@ test "a lane shows its ties, who is left to place, and who is left out" {
     │  └ Dev           ││ 3  Dev           │
     │ 4  Ada           ││ 4  Ada           │
     │                  ││                  │
-    │To place          ││* by the tie rule │
+    │To place          ││* tie rule helped │
     │    Eva           ││                  │
     │                  ││                  │
     │Abstains on       ││                  │

@@ -3,6 +3,7 @@ import extra/term_ui as ui
 import extra/tui { Style }
 import /src/app { App }
 import /src/explanation
+import /src/tie_rule
 import ./widgets { Row }
 
 pub fn show(edit app: App) {
@@ -24,6 +25,7 @@ pub fn show(edit app: App) {
 
 fn rows(app: App) -> List<Row> {
   places = app.sheet.ranking.places
+  helped = tie_rule.helped(app.sheet.ranking)
   var rows = List<Row>()
   for at, candidate in app.in_ranked_order() {
     if at == places.size {
@@ -31,7 +33,7 @@ fn rows(app: App) -> List<Row> {
     }
 
     is_selected = app.selected.has(candidate)
-    number = if places.get(at) is some(place) { widgets.place_number(at, place) } else { "   " }
+    number = if at < places.size { widgets.place_number(at, helped.has(candidate)) } else { "   " }
     rows.push(Row {
       text: "{if is_selected { "●" } else { " " }}{number} {app.jury().name(candidate)}",
       style: if is_selected { widgets.accent } else { Style {} },
@@ -39,7 +41,7 @@ fn rows(app: App) -> List<Row> {
     })
   }
 
-  widgets.add_tie_rule_legend(edit rows, places)
+  if not helped.is_empty() { widgets.add_tie_rule_legend(edit rows) }
   rows
 }
 

@@ -1,7 +1,6 @@
 // The pieces that the screens share.
 import extra/term_ui as ui
 import extra/tui { Frame, Run, Style }
-import /src/ranking { Place }
 
 pub const muted = Style { dim: true }
 pub const accent = Style { color: :cyan, bold: true }
@@ -16,14 +15,12 @@ pub fn add_heading(edit rows: List<Row>, title: Str, style: Style) {
   rows.push(Row { text: title, style: Style { ..style, italic: true } })
 }
 
-pub fn place_number(at: Size, place: Place) -> Text {
-  "{at + 1}".pad_start(2) + if place.is_by_tie_rule() { "*" } else { " " }
+pub fn place_number(at: Size, was_helped: Bool) -> Text {
+  "{at + 1}".pad_start(2) + if was_helped { "*" } else { " " }
 }
 
-pub fn add_tie_rule_legend(edit rows: List<Row>, places: [Place]) {
-  if places.any(place => place.is_by_tie_rule()) {
-    add_heading(edit rows, "* by the tie rule", muted)
-  }
+pub fn add_tie_rule_legend(edit rows: List<Row>) {
+  add_heading(edit rows, "* tie rule helped", muted)
 }
 
 // A list in a box, which scrolls to keep the row with the cursor in view.
