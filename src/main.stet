@@ -1,4 +1,4 @@
-// jury JURY
+// jury JURY RANKING
 //
 // Combines the rankings of an audition jury, on a full screen.
 import cli
@@ -10,14 +10,17 @@ import extra/term_ui as ui
 import ./app { App }
 import ./jury_file { JuryFile }
 import ./jury_json
+import ./ranking_file
+import ./report
 import ./view
 
 // Combines the rankings of an audition jury.
 data Options {
-  jury: cli.File,  // keeps the names and the lanes, and is saved as you work
+  jury: cli.File,     // keeps the names and the lanes, and is saved as you work
+  ranking: cli.File,  // gets the final ranking and its reasoning when you press s
 }
 
-Options is cli.Cli { jury as "JURY" }
+Options is cli.Cli { jury as "JURY", ranking as "RANKING" }
 
 // How long the program has to finish after a signal such as SIGTERM.
 const time_to_stop = 5s
@@ -39,11 +42,39 @@ fn State.save(edit self) {
   @file.save(@app.sheet.jury) catch e { @app.save_problem = e.unquoted() }
 }
 
+fn save_ranking(edit app: App, file: cli.File) {
+  if app.sheet.ranking.places.is_empty() {
+    app.notice = "There's no ranking to save yet."
+    return
+  }
+
+  ranking_file.save(file.path(), report.as_text(app.jury(), app.sheet.ranking)) catch e {
+    reason = match e {
+      io.Error(problem) => problem.unquoted()
+      ranking_file.HoldsSomethingElse(_) => "{file.text()} holds something else."
+    }
+
+    app.notice = "The ranking wasn't saved: {reason}"
+    return
+  }
+
+  kind = if app.jury().unfinished_judges().is_empty() { "final" } else { "provisional" }
+  app.notice = "The {kind} ranking is saved in {file.text()}."
+}
+
+fn warn_if_out_of_date(app: App, file: cli.File) {
+  saved = ranking_file.read(file.path()) catch e { return Log.line("jury: {e}") }
+  if saved is some(bytes) and bytes != report.as_text(app.jury(), app.sheet.ranking) {
+    Log.line("jury: {file} doesn't match the jury. To save it again, run this and press s.")
+  }
+}
+
 // Takes over the terminal, runs the view until it ends, and then puts the terminal back.
-fn run_on_screen(edit state: State) -> ui.Ending {
+fn run_on_screen(edit state: State, options: Options) -> ui.Ending {
   (ending, received) = terminal.full_screen(time_to_stop, screen => with ScreenIo = screen.io() {
     ui.run(edit state, screen_options, (edit draft, edit provider) => with ui.View = edit provider {
       view.show(edit draft.app)
+      if ui.is_pressed(:char('s')) { save_ranking(edit draft.app, options.ranking) }
       if draft.needs_saving() and ui.every("save", save_interval) { draft.save() }
     })
   })
@@ -66,7 +97,7 @@ fn main() -> u8 {
   }
 
   var state = State { app: App.new(file.jury.value), file }
-  exit_code: u8 = match run_on_screen(edit state) {
+  exit_code: u8 = match run_on_screen(edit state, options) {
     :quit => 0
     :interrupted => 130  // as a shell reports Ctrl-C
   } catch e {
@@ -80,5 +111,6 @@ fn main() -> u8 {
     return io.report(1, "jury: not saved, so it's printed above: {system.unquoted_line(problem)}")
   }
 
+  warn_if_out_of_date(state.app, options.ranking)
   exit_code
 }

@@ -5,7 +5,7 @@ import server/scenarios {
   HostProcess, becomes_true, main_host, read_file, run_command, start_command, write_file,
 }
 
-const arguments = "jury.json"
+const arguments = "jury.json ranking.txt"
 
 fn on_a_machine(scene: fn()) { scenarios.run(main, autostart: false, scene) }
 
@@ -137,5 +137,56 @@ test "it says so if there's no terminal" with scenarios {
   on_a_machine(() => {
     outcome = run_command(arguments)
     expect outcome.exit_code == 1 and outcome.stderr.contains("can't use the terminal")
+  })
+}
+
+// Enters two candidates and one judge, who is yet to place them.
+const setup_keys = "aAda\rBen\r\rlaIto\r\rfy"
+
+fn said(program: HostProcess) -> Text { program.stderr() + program.terminal_output() }
+
+test "s saves the ranking with its reasoning" with scenarios {
+  on_a_machine(() => {
+    program = start()
+    press(program, setup_keys + "s", "no ranking to save yet")
+    expect read_file("ranking.txt") is none
+    press(program, "j\rs", "The provisional ranking is saved in ranking.txt.")
+    press(program, "\rs", "The final ranking is saved in ranking.txt.")
+    expect quit(program) == 0 and not said(program).contains("doesn't match")
+
+    text = read_file("ranking.txt") else panic("it wasn't saved")
+    expect text.contains("1. Ben\n2. Ada\n") and text.contains("Ben beats Ada 1–0")
+  })
+}
+
+test "leaving with a saved ranking that's out of date gives a warning" with scenarios {
+  on_a_machine(() => {
+    program = start()
+    press(program, setup_keys + "\r\rs", "is saved")
+    program.type_text("K")
+    expect quit(program) == 0 and said(program).contains("doesn't match the jury")
+  })
+}
+
+test "a ranking never replaces another kind of file, such as the jury's own" with scenarios {
+  on_a_machine(() => {
+    write_file("notes.txt", "shopping list")
+    program = start_command("jury.json {each("notes.txt", "jury.json")}", has_terminal: true)
+    press(program, setup_keys + "\r\r", "2  Ben")
+    _ = tasks.sleep(1s)
+    press(program, "s", "holds something else")
+    expect quit(program) == 0
+    expect read_file("notes.txt") == "shopping list" and saved_names() == ["Ada", "Ben"]
+  })
+}
+
+test "a ranking that can't be saved says so, and leaves the old one" with scenarios {
+  on_a_machine(() => {
+    program = start()
+    press(program, setup_keys + "\rs", "is saved")
+    before = read_file("ranking.txt")
+    main_host().edit_disk(disk => disk.free_bytes = 0)
+    press(program, "\rs", "The ranking wasn't saved")
+    expect read_file("ranking.txt") == before
   })
 }

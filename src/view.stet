@@ -34,7 +34,7 @@ pub fn show(edit app: App) {
   if ui.is_pressed(:char('q')) { ui.quit() }
 
   if app.notice.is_empty() {
-    widgets.key_hints([("↑↓←→", "cursor"), ("u", "undo"), ("q", "quit")])
+    widgets.key_hints([("↑↓←→", "cursor"), ("u", "undo"), ("s", "save the ranking"), ("q", "quit")])
   } else {
     ui.text(app.notice, style: widgets.warning)
   }

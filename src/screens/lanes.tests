@@ -28,7 +28,7 @@ test "the cursor follows a candidate who is moved" {
 }
 
 test "a lane shows its ties, who is left to place, and who is left out" {
-  var chair = Chair.new(jury_of("BCD A/F", 6), (40, 16))
+  var chair = Chair.new(jury_of("BCD A/F", 6), (40, 17))
   expect chair.press("").lines()[1..13].join("\n") == """
     ╭ Judge 1 ─────────╮╭ Combined ────────╮
     │ 1┌ Ben           ││ 1* Ben           │

@@ -1,0 +1,24 @@
+// The file that the final ranking is saved in.
+import io
+import ./report
+
+pub data HoldsSomethingElse {}
+
+// Replaces an earlier ranking, but nothing else, in case the wrong file was named.
+pub fn save(path: Path, text: Str) {
+  io.update(path, existing => {
+    if existing is some(bytes) and not bytes.is_empty() and not is_ranking(bytes) {
+      fail HoldsSomethingElse {}
+    }
+
+    copy text.bytes
+  })
+}
+
+// Returns the ranking that was saved before, if there is one.
+pub fn read(path: Path) -> List<u8>? {
+  bytes = io.read(path) catch io.Error { reason: :missing, .. } { return none }
+  if is_ranking(bytes) { bytes } else { none }
+}
+
+fn is_ranking(bytes: [u8]) -> Bool { bytes.starts_with(report.heading) }
