@@ -7,6 +7,7 @@ pub table Screen | key: Char | title: Str {
   roster         | '1'       | "Roster"
   lanes          | '2'       | "Lanes"
   places         | '3'       | "Ranking"
+  pairs          | '4'       | "Pairs"
 }
 
 pub type Role = candidate | judge
@@ -19,6 +20,8 @@ pub type App {
   // The cursor is on one candidate and one judge. Each is 0 while there are none.
   pub candidate: Size = 0,
   pub judge: Size = 0,
+  // The grid of pairs also has a column, which is a position in the combined order.
+  pub column: Size = 0,
   // Which of the roster's two lists takes the keys.
   pub role: Role = :candidate,
   // The candidates whose positions are being explained, who are two at most.
@@ -83,6 +86,7 @@ fn App.keep_cursor_in_range(edit self) {
   count = @jury().candidates.size
   @selected.retain(candidate => candidate < count)
   @candidate = stepped(@candidate, 0, count)
+  @column = stepped(@column, 0, count)
   @judge = stepped(@judge, 0, @jury().lanes.size)
 }
 

@@ -4,6 +4,7 @@ import extra/term_ui as ui
 import extra/tui { Run, Style }
 import ./app { App, Screen }
 import ./screens/lanes
+import ./screens/pairs
 import ./screens/places
 import ./screens/roster
 import ./screens/widgets
@@ -24,6 +25,7 @@ pub fn show(edit app: App) {
     :roster => roster.show(edit app)
     :lanes => lanes.show(edit app)
     :places => places.show(edit app)
+    :pairs => pairs.show(edit app)
   }
 
   for screen in Screen.all {
