@@ -1,6 +1,7 @@
 // The state of the interface, and what the chair can do to it. This module knows nothing about the
 // terminal.
 import ./jury { Jury, Refusal }
+import ./report
 import ./worksheet { Worksheet }
 
 pub table Screen | key: Char | title: Str {
@@ -8,15 +9,20 @@ pub table Screen | key: Char | title: Str {
   lanes          | '2'       | "Lanes"
   places         | '3'       | "Ranking"
   pairs          | '4'       | "Pairs"
+  reasoning      | '5'       | "Reasoning"
 }
 
 pub type Role = candidate | judge
 
 pub type Dialog = add_name | rename | confirm_fixing
 
+pub data ReportLine { text: Text, is_title: Bool = false }
+
 pub type App {
   pub readonly sheet: Worksheet,
-  pub screen: Screen,
+  pub readonly screen: Screen,
+  // The report is too slow to write for every frame. This is empty unless its screen is open.
+  pub readonly report_lines: Frozen<List<ReportLine>> = Frozen.of([]),
   // The cursor is on one candidate and one judge. Each is 0 while there are none.
   pub candidate: Size = 0,
   pub judge: Size = 0,
@@ -49,12 +55,32 @@ pub fn App.change(edit self, action: fn(edit Jury) fails Refusal) -> Bool {
   }
 
   @keep_cursor_in_range()
+  @refresh_report()
   true
 }
 
 pub fn App.undo(edit self) {
   @notice = if @sheet.undo() { "Undone." } else { "There's nothing to undo." }
   @keep_cursor_in_range()
+  @refresh_report()
+}
+
+pub fn App.open(edit self, screen: Screen) {
+  @screen = screen
+  @refresh_report()
+}
+
+fn App.refresh_report(edit self) {
+  var lines = List<ReportLine>()
+  if @screen is :reasoning {
+    for section in report.sections(@jury(), @sheet.ranking) {
+      if not lines.is_empty() { lines.push(ReportLine { text: "" }) }
+      lines.push(ReportLine { text: section.title, is_title: true })
+      lines += section.lines.map(text => ReportLine { text })
+    }
+  }
+
+  @report_lines = Frozen.of(lines)
 }
 
 // Moves the cursor through all of the candidates, in the order that a screen shows them.

@@ -6,6 +6,7 @@ import ./app { App, Screen }
 import ./screens/lanes
 import ./screens/pairs
 import ./screens/places
+import ./screens/reasoning
 import ./screens/roster
 import ./screens/widgets
 
@@ -26,10 +27,11 @@ pub fn show(edit app: App) {
     :lanes => lanes.show(edit app)
     :places => places.show(edit app)
     :pairs => pairs.show(edit app)
+    :reasoning => reasoning.show(app)
   }
 
   for screen in Screen.all {
-    if ui.is_pressed(:char(screen.key)) { app.screen = screen }
+    if ui.is_pressed(:char(screen.key)) { app.open(screen) }
   }
 
   if ui.is_pressed(:char('u')) { app.undo() }

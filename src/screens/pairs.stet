@@ -27,7 +27,7 @@ pub fn show(edit app: App) {
   if widgets.horizontal_step() is some(step) { app.column = stepped(app.column, step, shown.size) }
   if ui.is_pressed(:enter) and shown[app.column] != app.candidate {
     app.selected = [app.candidate, shown[app.column]]
-    app.screen = :places
+    app.open(:places)
   }
 }
 

@@ -3,6 +3,7 @@ import extra/term_ui as ui
 import extra/tui { Style }
 import /src/app { App }
 import /src/explanation
+import /src/report
 import /src/tie_rule
 import ./widgets { Row }
 
@@ -49,7 +50,8 @@ fn show_reasons(app: App) {
   lines: List<Text> = match app.selected {
     [a, b] => explanation.of_pair(app.jury(), app.sheet.ranking, a, b)
     [first] => ["Now select someone to compare with {app.jury().name(first)}."]
-    else => ["Select two candidates to see why they stand where they do."]
+    else => ["Select two candidates to see why they stand where they do.", ""]
+      + report.summary(app.jury(), app.sheet.ranking)
   }
 
   for at, line in lines { ui.text(line, style: Style { bold: at == 0 }) }

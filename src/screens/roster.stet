@@ -167,7 +167,10 @@ fn fixing_dialog(edit app: App) {
     if ui.is_pressed(:char('y')) {
       _ = app.change(jury => jury.fix_order())
       app.dialog = none
-      if not app.jury().lanes.is_empty() { (app.screen, app.judge, app.candidate) = (:lanes, 0, 0) }
+      if not app.jury().lanes.is_empty() {
+        (app.judge, app.candidate) = (0, 0)
+        app.open(:lanes)
+      }
     }
 
     if ui.is_pressed(:char('n')) or ui.is_pressed(:escape) { app.dialog = none }
