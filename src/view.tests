@@ -1,0 +1,41 @@
+// Tries the whole interface with keys in any order.
+import random
+import ./jury { Jury }
+import ./jury_json
+import ./samples { jury_of }
+import ./screens/chair { Chair }
+
+const any_keys: List<Text> = [
+  "1", "2", "2", "3", "4", "5", "h", "j", "j", "k", "l", "J", "K", "\r", "\r", "=", "x", "u", "d",
+  "n", "p", "\x7f", "\x1b", "\x1b[5~", "\x1b[6~", "fy", "aZed\r\r", "aYan\r\r", "a", "r",
+]
+
+test "no keys cause a panic, change a fixed order, or make a jury that can't be read back" (
+  seed: u32,
+  starts_empty: Bool,
+) {
+  var rng = random.new(seed)
+  var chair = Chair.new(if starts_empty { Jury.new() } else { jury_of("A B C, B C A/D, CA B", 4) })
+  for _ in 0..40 {
+    before = copy chair.app.jury()
+    _ = chair.press(any_keys[rng.below(any_keys.size)])
+
+    after = chair.app.jury()
+    if before.is_order_fixed {
+      expect after.is_order_fixed
+
+      // A name may be corrected, or a late one undone, but none may move.
+      for at, name in before.candidate_names() {
+        expect after.candidate_names().find(name) is none or after.name(at) == name
+      }
+    }
+
+    saved = jury_json.encode(after)
+    expect jury_json.encode(jury_json.decode(saved)) == saved
+  }
+}
+
+test "every screen can be drawn at any size" (columns: u8, rows: u8) {
+  var chair = Chair.new(jury_of("A B C, B C A/D, CA B, H G F E", 8), (Int(columns), Int(rows)))
+  for keys in ["1", "a", "\x1b", "2jl", "3\rj\r", "4jl", "5n"] { _ = chair.press(keys) }
+}
