@@ -6,7 +6,7 @@ import /src/tally
 import ./widgets
 
 const name_columns = 18
-const cell_columns = 7
+const min_cell_columns = 7
 
 pub fn show(edit app: App) {
   shown = app.in_ranked_order()
@@ -34,7 +34,9 @@ pub fn show(edit app: App) {
 fn draw_grid(edit frame: Frame, app: App, shown: [Size]) {
   cursor_row = shown.find(app.candidate) else panic("the grid shows every candidate")
   (top, bottom) = widgets.window(cursor_row, shown.size, Size(max(frame.rows - 1, 0)))
-  room = Size(max((frame.columns - name_columns) / cell_columns, 1))
+  grid_columns = frame.columns - name_columns
+  cell_columns = (grid_columns / shown.size).clamp(min_cell_columns, name_columns)
+  room = Size(max(grid_columns / cell_columns, 1))
   (left, right) = widgets.window(app.column, shown.size, room)
 
   for row in top..bottom {

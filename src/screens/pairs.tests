@@ -17,3 +17,12 @@ test "Enter explains the pair at the cursor" {
   expect chair.press("4kk\r").contains("Head to head, for")
   expect chair.press("ll\r").contains("Cleo (1st) is above Ada (3rd).")
 }
+
+test "columns widen to fit their names, or scroll if there's no room" {
+  var jury = jury_of("A B C D E F G H", 8)
+  jury.rename_candidate(0, "Adalheidis")
+  var wide = Chair.new(jury, (120, 14)), narrow = Chair.new(jury, (50, 14))
+  expect wide.press("4").lines()[2].contains("Adalheidis  Ben")
+  expect narrow.press("4").lines()[2] == "│(scroll for more) Adalh… Ben    Cleo   Dev      │"
+  expect narrow.press("lllllll").lines()[2] == "│(scroll for more) Eva    Finn   Gus    Hana     │"
+}

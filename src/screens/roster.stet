@@ -100,6 +100,11 @@ fn move_candidate(edit app: App, step: Int) {
 }
 
 fn remove(edit app: App, name: Str) {
+  if app.role is :candidate and app.jury().is_order_fixed {
+    app.notice = "The order is fixed. To withdraw {name}, press x on them in every lane."
+    return
+  }
+
   (role, candidate, judge) = (app.role, app.candidate, app.judge)
   is_removed = app.change(jury => match role {
     :candidate => jury.remove_candidate(candidate)

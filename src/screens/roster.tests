@@ -31,6 +31,11 @@ test "fixing the order asks first, and then nothing changes it" {
   expect after("fy").is_order_fixed and after("fy1KdxuuK") == after("fy")
 }
 
+test "removing a candidate from a fixed order says what to do instead" {
+  var chair = Chair.new(Jury.new())
+  expect chair.press("aAda\r\rfyx").contains("To withdraw Ada, press x on them in every lane.")
+}
+
 test "a long list scrolls to the cursor" {
   var jury = Jury.new()
   for number in 1..=60 { jury.add_candidate("Player {number}") }
