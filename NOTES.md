@@ -18,5 +18,23 @@
    as strong. The ranking follows every other majority, and has each ranked candidate once.
 4. The tie rule is fixed before any lane is filled in, and every use of it is reported.
 5. Moving one candidate in a lane never changes what that judge said about the others.
-6. An explanation, on the screen or in the saved ranking, is true of the lanes as they stand.
+6. An explanation is true of the lanes as they stand, or as they stood when it was saved.
 7. The chair's work is never lost without warning, and no other file is overwritten.
+
+## Other rules
+- A candidate whom a judge hasn't placed yet counts as an abstention. The ranking can still be
+  saved, and is marked PROVISIONAL.
+- Once the tie-break order is fixed, a new candidate goes to its end and is marked as late. Nobody
+  can be removed, so a candidate who withdraws is left out of every lane.
+- Names can be corrected, and judges added or removed, at any time.
+- A name can't be blank or hold control characters. Two candidates, or two judges, can't have names
+  that differ only in case.
+- Undo goes back as far as the start of this run or the fixing of the order, whichever is later.
+- A third selected candidate replaces the second.
+- The jury's file is saved a fifth of a second after a change, and on leaving. A failure stays on
+  the screen, and the save is tried again. If it still fails on leaving, the jury is printed.
+- A jury's file that's invalid, or that something else has changed meanwhile, is never overwritten.
+- The ranking's file is only replaced if it's empty or holds a ranking. On leaving, the program
+  warns if that ranking no longer matches the jury.
+- The exit code is 0 after `q`, 130 after Ctrl-C, 2 for a wrong command line, and 1 if the jury
+  couldn't be read or saved or there's no terminal.
