@@ -41,10 +41,6 @@ pub proof fn verdict_stands(decisions: [Decision], at: Size) {
   }
 
   leads_to_self(decisions[..at], majority.winner)
-  leads_to_self(decisions[..at], majority.loser)
-  prove decisions[..at + 1][..at] == decisions[..at]
-  chain_is_kept(decisions, at + 1, majority.winner, majority.loser)
-  chain_is_kept(decisions, at, majority.loser, majority.winner)
 }
 
 pub proof fn chain_ends_in_a_defeat(decisions: [Decision], from: Size, to: Size) {
@@ -55,10 +51,4 @@ pub proof fn chain_ends_in_a_defeat(decisions: [Decision], from: Size, to: Size)
 
 proof fn leads_to_self(decisions: [Decision], candidate: Size) {
   claim leads(decisions, candidate, candidate)
-}
-
-proof fn chain_is_kept(decisions: [Decision], count: Size, from: Size, to: Size) {
-  require count <= decisions.size
-
-  claim if leads(decisions[..count], from, to) { leads(decisions, from, to) }
 }

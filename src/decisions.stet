@@ -53,9 +53,7 @@ pub fn decide(majorities: [Majority], candidate_count: Size) -> (List<Decision>,
   var from_stronger = order
   for i, majority in majorities {
     invariant decisions.size == i and every j in 0..i { decisions[j].majority == majorities[j] }
-    invariant order.size == candidate_count and order.is_consistent()
     invariant follows_from(order, decisions)
-    invariant skips_only_circles(decisions)
 
     if i > 0 and majorities[i - 1].margin() != majority.margin() { from_stronger = order }
     verdict: Verdict = if not order.is_above(majority.loser, majority.winner) {

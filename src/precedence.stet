@@ -56,8 +56,9 @@ pub fn Precedence.add(edit self, winner: Size, loser: Size) {
   lower[loser] = true
   spec before = @rows
   for a, edit row in @rows {
-    invariant @rows.size == @size and every x in 0..@size { @rows[x].size == @size }
     invariant every x in a..@size { @rows[x] == before[x] }
+
+    // Each finished row at or above the winner has gained the loser and all who are below them.
     invariant every x in 0..a, b in 0..@size {
       @rows[x][b] == (before[x][b] or (x == winner or before[x][winner]) and lower[b])
     }

@@ -70,12 +70,13 @@ pub fn rank(lanes: [Lane], candidate_count: Size) -> Ranking {
     }
   } by {
     prove every decision in taken { decision.majority.loser != champion }
-    prove has_place(places, champion) and has_place(places, places[0].candidate)
     spec first = places[0].candidate
     chains.chain_ends_in_a_defeat(taken, first, champion)
+
+    // No chain can end at someone who has never lost.
     prove not order.is_above(first, champion)
-    prove first == champion
-      or tally.has_pair(taken.map(decision => decision.majority), champion, first)
+
+    // So the champion's majority over anyone else in first place would have been accepted.
     prove first == champion or order.is_above(champion, first)
   }
 

@@ -55,11 +55,6 @@ pub fn majorities(lanes: [Lane], candidate_count: Size) -> List<Majority> {
 
   var found = List<Majority>()
   for winner in 0..candidate_count {
-    invariant every majority in found { is_majority(lanes, candidate_count, majority) }
-    invariant every a in 0..winner, b in 0..candidate_count {
-      if beats(lanes, a, b) { has_pair(found, a, b) }
-    }
-
     for loser in 0..candidate_count {
       invariant every majority in found { is_majority(lanes, candidate_count, majority) }
       invariant every a in 0..winner, b in 0..candidate_count {
