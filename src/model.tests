@@ -1,20 +1,24 @@
 // Compares the count with a slow and obvious one, written from SPEC.md and NOTES.md, which calls
 // none of the program's code.
 import random
+import ./decisions { Decision, Verdict }
 import ./lane { Lane }
-import ./ranking { rank }
-import ./tie_rule { uses_in }
+import ./ranking { Place, rank }
+import ./tally { Majority }
+import ./tie_rule { Use, helped, uses_in }
 
 // One judge's score for each candidate. Higher is better, and none is an abstention.
 pub type Scores = List<Int?>
 
-// A jury with few judges and many abstentions, so that circles and equal margins are common.
+// A jury with few judges and many abstentions, so that circles and equal margins are common. In one
+// jury out of four, most pairs are never compared, which leaves places wide open.
 pub fn random_jury(seed: u32, candidate_count: Size) -> List<Scores> {
   var rng = random.new(seed), jury = List<Scores>()
+  abstentions_in_four = if rng.below(4) == 0 { 3 } else { 1 }
   for _ in 0..rng.below(10) {
     var scores = List<Int?>()
     for _ in 0..candidate_count {
-      scores.push(if rng.below(4) == 0 { none } else { Int(rng.below(6)) })
+      scores.push(if rng.below(4) < abstentions_in_four { none } else { Int(rng.below(6)) })
     }
 
     jury.push(scores)
@@ -38,47 +42,77 @@ pub fn lane_from(scores: Scores) -> Lane {
   lane
 }
 
-fn margin(jury: [Scores], a: Size, b: Size) -> Int {
-  jury.sum(scores => if scores[a] is some(x) and scores[b] is some(y) { (x - y).sign() } else { 0 })
+fn votes(jury: [Scores], a: Size, b: Size) -> Size {
+  jury.count(scores => scores[a] is some(x) and scores[b] is some(y) and x > y)
 }
 
-fn reaches(accepted: [(Size, Size)], from: Size, to: Size) -> Bool {
-  from == to or accepted.any(((winner, loser)) => winner == from and reaches(accepted, loser, to))
+fn reaches(accepted: [Majority], from: Size, to: Size) -> Bool {
+  from == to or accepted.any(won => won.winner == from and reaches(accepted, won.loser, to))
 }
 
 data Expected {
-  accepted: List<(Size, Size)> = [],
-  order: List<Size> = [],
-  equal_groups: List<List<(Size, Size)>> = [],
-  open_places: List<Size> = [],
+  decisions: List<Decision> = [],
+  places: List<Place> = [],
+  // Each use of the tie rule, and whether it made a difference.
+  uses: List<(Use, Bool)> = [],
+  helped: Set<Size> = Set(),
 }
 
 fn slow_count(jury: [Scores], count: Size) -> Expected {
-  var expected = Expected {}
-  for wanted in reverse 1..jury.size + 1 {
-    var equals = List<(Size, Size)>()
-    for a in 0..count {
-      for b in reverse 0..count {
-        if margin(jury, a, b) != wanted { continue }
-        equals.push((a, b))
-        if not reaches(expected.accepted, b, a) { expected.accepted.push((a, b)) }
+  var expected = Expected {}, accepted = List<Majority>()
+  for margin in reverse 1..jury.size + 1 {
+    stronger = copy accepted
+    var equals = List<Decision>(), is_decisive = false
+    for winner in 0..count {
+      for loser in reverse 0..count {
+        (votes_for, votes_against) = (votes(jury, winner, loser), votes(jury, loser, winner))
+        if votes_for - votes_against != margin { continue }
+
+        majority = Majority { winner, loser, votes_for, votes_against }
+        verdict: Verdict = if reaches(stronger, loser, winner) {
+          :outweighed
+        } else if reaches(accepted, loser, winner) {
+          is_decisive = true
+          expected.helped.add(loser)
+          :lost_tie
+        } else {
+          accepted.push(majority)
+          :accepted
+        }
+
+        equals.push(Decision { majority, verdict })
       }
     }
 
-    if equals.size > 1 { expected.equal_groups.push(equals) }
+    expected.decisions += equals
+    if equals.size > 1 { expected.uses.push((:equal_majorities(equals), is_decisive)) }
   }
 
   loop {
+    placed = expected.places.map(place => place.candidate)
     var free = List<Size>()
     for candidate in 0..count {
-      is_waiting =
-        jury.any(scores => scores[candidate] is not none) and not expected.order.has(candidate)
-      is_held = expected.accepted.any(((a, b)) => b == candidate and not expected.order.has(a))
+      is_waiting = jury.any(scores => scores[candidate] is not none) and not placed.has(candidate)
+      is_held = accepted.any(won => won.loser == candidate and not placed.has(won.winner))
       if is_waiting and not is_held { free.push(candidate) }
     }
 
-    if free.size > 1 { expected.open_places.push(expected.order.size) }
-    expected.order.push(free.first() else return expected)
+    earliest = free.first() else return expected
+    expected.places.push(Place { candidate: earliest, passed_over: copy free[1..] })
+    if free.size > 1 {
+      expected.uses.push((:open_place(placed.size), true))
+      expected.helped.add(earliest)
+    }
+  }
+}
+
+fn real_count(jury: [Scores], count: Size) -> Expected {
+  ranking = rank(jury.map(scores => lane_from(scores)), count)
+  Expected {
+    decisions: ranking.decisions,
+    places: ranking.places,
+    uses: uses_in(ranking).map(use => (use, use.is_decisive())),
+    helped: helped(ranking),
   }
 }
 
@@ -89,23 +123,30 @@ test "the count and the uses of the tie rule match a slow model" (
   count: CandidateCount,
 ) {
   jury = random_jury(seed, count)
-  ranking = rank(jury.map(scores => lane_from(scores)), count)
-  var actual = Expected { order: ranking.places.map(place => place.candidate) }
-  for decision in ranking.decisions {
-    if decision.is_accepted() {
-      actual.accepted.push((decision.majority.winner, decision.majority.loser))
-    }
+  expect real_count(jury, count) == slow_count(jury, count)
+}
+
+// Says that these juries have each case that's too rare to count on from a few drawn ones.
+fn has_rare_cases(counts: [Expected]) -> Bool {
+  groups = counts.flat_map(count => count.uses.filter_map(((use, _)) => {
+    if use is :equal_majorities(equals) { some(equals.map(equal => equal.verdict)) } else { none }
+  }))
+
+  groups.any(verdicts => Verdict.all.all(verdict => verdicts.has(verdict)))
+    and groups.any(verdicts => verdicts.has(:outweighed) and not verdicts.has(:lost_tie))
+    and counts.any(count => count.places.any(place => place.passed_over.size > 2))
+    and counts.any(count => count.places.size > 0 and count.places.size < 7)
+}
+
+test "they match on juries that are known to have the rare cases" {
+  var counts = List<Expected>()
+  for seed in 0..300 {
+    jury = random_jury(u32(seed), 7)
+    counts.push(slow_count(jury, 7))
+    expect real_count(jury, 7) == counts[seed]
   }
 
-  for use in uses_in(ranking) {
-    match use {
-      :equal_majorities(equals) =>
-        actual.equal_groups.push(equals.map(equal => (equal.majority.winner, equal.majority.loser)))
-      :open_place(at) => actual.open_places.push(at)
-    }
-  }
-
-  expect actual == slow_count(jury, count)
+  expect has_rare_cases(counts)
 }
 
 fn permutations(count: Size) -> List<List<Size>> {
@@ -131,7 +172,8 @@ test "a use is called decisive exactly if another tie-break order gives another 
   ranking = rank(jury.map(scores => lane_from(scores)), 5)
   could_differ = permutations(5).any(redrawn => {
     other = slow_count(jury.map(scores => redrawn.map(candidate => scores[candidate])), 5)
-    other.order.map(at => redrawn[at]) != ranking.places.map(place => place.candidate)
+    other.places.map(place => redrawn[place.candidate])
+      != ranking.places.map(place => place.candidate)
   })
 
   expect uses_in(ranking).any(use => use.is_decisive()) == could_differ
