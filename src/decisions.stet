@@ -31,6 +31,23 @@ pub spec fn skips_only_circles(decisions: [Decision]) -> Bool {
   }
 }
 
+// Returns the decisions on the majorities whose margins are wider than this.
+pub spec fn stronger_than(decisions: [Decision], margin: Int) -> [Decision] {
+  decisions.filter(decision => decision.majority.margin() > margin)
+}
+
+// Says that a majority is called outweighed exactly if strictly stronger ones lead from its loser
+// to its winner. Any other that's skipped is therefore put down to the tie rule.
+pub spec fn blames_rightly(decisions: [Decision]) -> Bool {
+  every decision in decisions {
+    (decision.verdict is :outweighed) == leads(
+      stronger_than(decisions, decision.majority.margin()),
+      decision.majority.loser,
+      decision.majority.winner,
+    )
+  }
+}
+
 pub spec fn follows_from(order: Precedence, decisions: [Decision]) -> Bool {
   every a in 0..order.size, b in 0..order.size {
     order.is_at_or_above(a, b) == leads(decisions, a, b)
@@ -44,8 +61,13 @@ pub fn decide(majorities: [Majority], candidate_count: Size) -> (List<Decision>,
       and majority.winner != majority.loser
   }
 
+  proved require every i in 0..majorities.size, j in 0..i {
+    majorities[j].margin() >= majorities[i].margin()
+  }
+
   claim result.0.map(decision => decision.majority) == majorities
   claim skips_only_circles(result.0)
+  claim blames_rightly(result.0)
   claim result.1.size == candidate_count and result.1.is_consistent()
   claim follows_from(result.1, result.0)
 
@@ -54,8 +76,23 @@ pub fn decide(majorities: [Majority], candidate_count: Size) -> (List<Decision>,
   for i, majority in majorities {
     invariant decisions.size == i and every j in 0..i { decisions[j].majority == majorities[j] }
     invariant follows_from(order, decisions)
+    invariant from_stronger.size == candidate_count
+    invariant follows_from(
+      from_stronger,
+      if i == 0 { decisions } else { stronger_than(decisions, majorities[i - 1].margin()) },
+    )
+    invariant every a in 0..candidate_count, b in 0..candidate_count {
+      if from_stronger.is_above(a, b) { order.is_above(a, b) }
+    }
 
-    if i > 0 and majorities[i - 1].margin() != majority.margin() { from_stronger = order }
+    invariant blames_rightly(decisions)
+
+    if i > 0 and majorities[i - 1].margin() != majority.margin() {
+      prove stronger_than(decisions, majority.margin()) == decisions
+      from_stronger = order
+    }
+
+    prove follows_from(from_stronger, stronger_than(decisions, majority.margin()))
     verdict: Verdict = if not order.is_above(majority.loser, majority.winner) {
       order.add(majority.winner, majority.loser)
       :accepted
@@ -65,7 +102,12 @@ pub fn decide(majorities: [Majority], candidate_count: Size) -> (List<Decision>,
       :lost_tie
     }
 
+    spec before = decisions
     decisions.push(Decision { majority, verdict })
+    prove every j in 0..=i {
+      stronger_than(decisions, majorities[j].margin())
+        == stronger_than(before, majorities[j].margin())
+    }
   }
 
   (decisions, order)

@@ -1,6 +1,6 @@
 // The combined order, by the method of ranked pairs.
 import ./chains
-import ./decisions { Decision, decide, skips_only_circles }
+import ./decisions { Decision, blames_rightly, decide, skips_only_circles }
 import ./lane { Lane }
 import ./precedence { Precedence }
 import ./tally { beats, is_in_running }
@@ -26,6 +26,7 @@ pub fn rank(lanes: [Lane], candidate_count: Size) -> Ranking {
     result.decisions.map(decision => decision.majority),
   )
   claim skips_only_circles(result.decisions)
+  claim blames_rightly(result.decisions)
 
   // Each candidate whom some judge has ranked gets one place, and nobody else gets any.
   claim every candidate: Size {
