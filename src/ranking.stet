@@ -1,6 +1,6 @@
 // The combined order, by the method of ranked pairs.
 import ./chains
-import ./decisions { Decision, blames_rightly, decide, skips_only_circles }
+import ./decisions { Decision, blames_rightly, decide, leads, skips_only_circles }
 import ./lane { Lane }
 import ./precedence { Precedence }
 import ./tally { beats, is_in_running }
@@ -43,6 +43,13 @@ pub fn rank(lanes: [Lane], candidate_count: Size) -> Ranking {
       (i < j) == decision.is_accepted()
     }
   }
+
+  // Each place goes to the earliest of those allowed in it, and all the others are passed over.
+  claim every at, place in result.places, candidate: Size {
+    is_allowed_at(result, at, candidate) == was_considered(place, candidate)
+  }
+
+  claim every place in result.places { goes_to_earliest(place) }
 
   // Anyone who beats every rival head to head comes first.
   claim every champion in 0..candidate_count {
@@ -92,6 +99,29 @@ pub spec fn has_no_repeats(places: [Place]) -> Bool {
   every i in 0..places.size, j in 0..i { places[i].candidate != places[j].candidate }
 }
 
+// Says that the candidate is still waiting when this place is filled, and that no chain of accepted
+// majorities leads down to them from anyone else who is.
+pub spec fn is_allowed_at(ranking: Ranking, at: Size, candidate: Size) -> Bool {
+  (any i in at..ranking.places.size { ranking.places[i].candidate == candidate })
+    and every i in at..ranking.places.size {
+      ranking.places[i].candidate == candidate
+        or not leads(ranking.decisions, ranking.places[i].candidate, candidate)
+    }
+}
+
+pub spec fn was_considered(place: Place, candidate: Size) -> Bool {
+  candidate == place.candidate or place.passed_over.has(candidate)
+}
+
+pub spec fn goes_to_earliest(place: Place) -> Bool {
+  is_rising(place.passed_over) and every other in place.passed_over { place.candidate < other }
+}
+
+// Says that the candidates are in the tie-break order, and that none is there twice.
+pub spec fn is_rising(candidates: [Size]) -> Bool {
+  every i in 0..candidates.size, j in 0..i { candidates[j] < candidates[i] }
+}
+
 pub spec fn beats_every_rival(lanes: [Lane], candidate_count: Size, champion: Size) -> Bool {
   is_in_running(lanes, champion) and every rival in 0..candidate_count {
     if rival != champion and is_in_running(lanes, rival) { beats(lanes, champion, rival) }
@@ -102,6 +132,8 @@ fn candidates_in_running(lanes: [Lane], candidate_count: Size) -> List<Size> {
   claim every candidate: Size {
     result.has(candidate) == (candidate < candidate_count and is_in_running(lanes, candidate))
   }
+
+  claim is_rising(result)
 
   var found = List<Size>()
   for candidate in 0..candidate_count {
@@ -115,11 +147,17 @@ fn candidates_in_running(lanes: [Lane], candidate_count: Size) -> List<Size> {
 // takes the earliest in the tie-break order.
 fn fill_places(order: Precedence, candidates: [Size]) -> List<Place> {
   proved require order.is_consistent() and every candidate in candidates { candidate < order.size }
+  proved require is_rising(candidates)
 
   claim every candidate: Size { has_place(result, candidate) == candidates.has(candidate) }
   claim has_no_repeats(result)
   claim every i in 0..result.size, j in i..result.size {
     not order.is_above(result[j].candidate, result[i].candidate)
+  }
+
+  claim every place in result { goes_to_earliest(place) }
+  claim every at, place in result, candidate: Size {
+    was_considered(place, candidate) == is_unbeaten(order, candidates, result[..at], candidate)
   }
 
   var places = List<Place>(), remaining = copy candidates
@@ -139,8 +177,24 @@ fn fill_places(order: Precedence, candidates: [Size]) -> List<Place> {
       not order.is_above(places[j].candidate, places[i].candidate)
     }
 
+    invariant is_rising(remaining)
+    invariant every place in places { goes_to_earliest(place) }
+    invariant every at, place in places, candidate: Size {
+      was_considered(place, candidate) == is_unbeaten(order, candidates, places[..at], candidate)
+    }
+
     unbeaten =
       remaining.filter(candidate => remaining.all(other => not order.is_above(other, candidate)))
+
+    prove is_rising(unbeaten)
+    prove every other in remaining { candidates.has(other) and not has_place(places, other) }
+    prove every candidate in remaining {
+      unbeaten.has(candidate) or any other in remaining { order.is_above(other, candidate) }
+    }
+
+    prove every candidate: Size {
+      unbeaten.has(candidate) == is_unbeaten(order, candidates, places, candidate)
+    }
 
     // So the panic below can't happen.
     prove unbeaten.has(order.highest(remaining))
@@ -150,4 +204,18 @@ fn fill_places(order: Precedence, candidates: [Size]) -> List<Place> {
   }
 
   places
+}
+
+// Says that the candidate has no place yet, and that all who are above them do.
+spec fn is_unbeaten(
+  order: Precedence,
+  candidates: [Size],
+  filled: [Place],
+  candidate: Size,
+) -> Bool {
+  candidates.has(candidate) and not has_place(filled, candidate) and every other in candidates {
+    if other < order.size and candidate < order.size and order.is_above(other, candidate) {
+      has_place(filled, other)
+    }
+  }
 }
