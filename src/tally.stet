@@ -41,13 +41,13 @@ pub spec fn has_pair(list: [Majority], winner: Size, loser: Size) -> Bool {
   any majority in list { majority.winner == winner and majority.loser == loser }
 }
 
-// Says that the list has every majority, nothing else, and in the order that they're taken.
+// Says that the list has every majority once, nothing else, and in the order that they're taken.
 pub spec fn lists_majorities(lanes: [Lane], candidate_count: Size, list: [Majority]) -> Bool {
   (every majority in list { is_majority(lanes, candidate_count, majority) })
     and (every a in 0..candidate_count, b in 0..candidate_count {
       if beats(lanes, a, b) { has_pair(list, a, b) }
     })
-    and every i in 0..list.size, j in 0..i { not is_taken_before(list[i], list[j]) }
+    and every i in 0..list.size, j in 0..i { is_taken_before(list[j], list[i]) }
 }
 
 pub fn majorities(lanes: [Lane], candidate_count: Size) -> List<Majority> {
@@ -59,6 +59,11 @@ pub fn majorities(lanes: [Lane], candidate_count: Size) -> List<Majority> {
       invariant every majority in found { is_majority(lanes, candidate_count, majority) }
       invariant every a in 0..winner, b in 0..candidate_count {
         if beats(lanes, a, b) { has_pair(found, a, b) }
+      }
+
+      invariant found.all_distinct(majority => (majority.winner, majority.loser))
+      invariant every majority in found {
+        majority.winner < winner or majority.winner == winner and majority.loser < loser
       }
 
       invariant every b in 0..loser {
@@ -73,7 +78,9 @@ pub fn majorities(lanes: [Lane], candidate_count: Size) -> List<Majority> {
     }
   }
 
+  spec unsorted = found
   found.sort_by(majority => (-majority.margin(), majority.winner, -majority.loser))
+  proof permutation_distinct(found, unsorted, majority => (majority.winner, majority.loser))
   found
 }
 
