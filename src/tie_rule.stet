@@ -1,6 +1,9 @@
 // Finds every use of the tie rule in a ranking.
+part proofs/tie_rule
+
 import ./decisions { Decision }
-import ./ranking { Ranking }
+import ./lane { Lane }
+import ./ranking { Ranking, rank }
 
 pub type Use =
   // all those of one margin, in the order that the rule gave them
@@ -9,16 +12,105 @@ pub type Use =
 
 // Returns the uses in the order that they happened, whether or not they changed anything.
 pub fn uses_in(ranking: Ranking) -> List<Use> {
+  claim if is_strongest_first(ranking.decisions) { lists_uses(ranking, result) }
+
+  runs = ranking.decisions.chunks_by(decision => decision.majority.margin())
+  proof runs_are_margins(ranking.decisions)
+
   var found = List<Use>()
-  for equals in ranking.decisions.chunks_by(decision => decision.majority.margin()) {
+  for at, equals in runs {
+    invariant every use in found {
+      any run in runs[..at] {
+        run.size > 1 and use is :equal_majorities(listed) and listed == run
+      }
+    }
+
+    invariant every run in runs[..at] {
+      if run.size > 1 {
+        any use in found { use is :equal_majorities(listed) and listed == run }
+      }
+    }
+
+    invariant if is_strongest_first(ranking.decisions) {
+      every i in 0..found.size, j in 0..i { comes_before(found[j], found[i]) }
+    }
+
     if equals.size > 1 { found.push(:equal_majorities(copy equals)) }
   }
 
+  spec groups = found
   for at, place in ranking.places {
+    invariant groups.is_prefix_of(found)
+    invariant every i in groups.size..found.size {
+      found[i] is :open_place(earlier)
+        and earlier < at
+        and ranking.places[earlier].passed_over.size > 0
+    }
+
+    invariant every earlier in 0..at {
+      if ranking.places[earlier].passed_over.size > 0 { found.has(:open_place(earlier)) }
+    }
+
+    invariant if is_strongest_first(ranking.decisions) {
+      every i in 0..found.size, j in 0..i { comes_before(found[j], found[i]) }
+    }
+
     if place.is_by_tie_rule() { found.push(:open_place(at)) }
   }
 
   found
+}
+
+// The count of any lanes meets that condition.
+pub proof fn every_use_is_found(lanes: [Lane], candidate_count: Size) {
+  claim if rank(lanes, candidate_count) returns ranking {
+    if uses_in(ranking) returns all_uses { lists_uses(ranking, all_uses) }
+  }
+
+  prove if rank(lanes, candidate_count) returns ranking { is_strongest_first(ranking.decisions) }
+}
+
+// Says that the list has every use once, nothing else, and in the order that they happened.
+pub spec fn lists_uses(ranking: Ranking, list: [Use]) -> Bool {
+  (every use in list { is_use(ranking, use) })
+    and (every decision in ranking.decisions {
+      if with_margin(ranking.decisions, decision.majority.margin()).size > 1 {
+        any use in list { use is :equal_majorities(equals) and equals.has(decision) }
+      }
+    })
+    and (every at, place in ranking.places {
+      if place.passed_over.size > 0 { list.has(:open_place(at)) }
+    })
+    and every i in 0..list.size, j in 0..i { comes_before(list[j], list[i]) }
+}
+
+spec fn is_use(ranking: Ranking, use: Use) -> Bool {
+  match use {
+    :equal_majorities(equals) =>
+      equals.size > 1 and equals == with_margin(ranking.decisions, equals[0].majority.margin())
+    :open_place(at) => at < ranking.places.size and ranking.places[at].passed_over.size > 0
+  }
+}
+
+spec fn comes_before(a: Use, b: Use) -> Bool {
+  match (a, b) {
+    (:equal_majorities(first), :equal_majorities(second)) => first.size > 0
+      and second.size > 0
+      and first[0].majority.margin() > second[0].majority.margin()
+    (:equal_majorities(_), :open_place(_)) => true
+    (:open_place(_), :equal_majorities(_)) => false
+    (:open_place(first), :open_place(second)) => first < second
+  }
+}
+
+spec fn with_margin(decisions: [Decision], margin: Int) -> [Decision] {
+  decisions.filter(decision => decision.majority.margin() == margin)
+}
+
+spec fn is_strongest_first(decisions: [Decision]) -> Bool {
+  every i in 0..decisions.size, j in 0..i {
+    decisions[j].majority.margin() >= decisions[i].majority.margin()
+  }
 }
 
 // Returns whether the rule decided something here that another rule could have decided otherwise.
@@ -32,6 +124,8 @@ pub fn Use.is_decisive(self) -> Bool {
 // Returns the candidates whom the rule put ahead of someone, either by giving them an open place or
 // by skipping a majority against them.
 pub fn helped(ranking: Ranking) -> Set<Size> {
+  claim every candidate: Size { result.has(candidate) == is_helped(ranking, candidate) }
+
   var candidates = Set<Size>()
   for decision in ranking.decisions {
     if decision.verdict is :lost_tie { candidates.add(decision.majority.loser) }
@@ -42,4 +136,13 @@ pub fn helped(ranking: Ranking) -> Set<Size> {
   }
 
   candidates
+}
+
+spec fn is_helped(ranking: Ranking, candidate: Size) -> Bool {
+  is_saved = any decision in ranking.decisions {
+    decision.verdict is :lost_tie and decision.majority.loser == candidate
+  }
+
+  is_saved
+    or any place in ranking.places { place.passed_over.size > 0 and place.candidate == candidate }
 }

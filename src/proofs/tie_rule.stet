@@ -1,0 +1,37 @@
+// Lemmas for the claims in tie_rule.stet.
+part of tie_rule
+
+// Once the decisions are sorted, a run of equal margins has all that there are of that margin.
+proof fn runs_are_margins(decisions: [Decision]) {
+  decreases decisions.size
+
+  spec runs = decisions.chunks_by(decision => decision.majority.margin())
+  claim if is_strongest_first(decisions) {
+    every run in runs { run == with_margin(decisions, run[0].majority.margin()) }
+  }
+
+  claim if is_strongest_first(decisions) {
+    every decision in decisions {
+      any run in runs { run.has(decision) }
+    }
+  }
+
+  claim if is_strongest_first(decisions) {
+    every i in 0..runs.size, j in 0..i {
+      runs[j][0].majority.margin() > runs[i][0].majority.margin()
+    }
+  }
+
+  if decisions.size == 0 or not is_strongest_first(decisions) { return }
+  (first, rest) = (decisions[..runs[0].size], decisions[runs[0].size..])
+  margin = decisions[0].majority.margin()
+  prove runs == [first] + rest.chunks_by(decision => decision.majority.margin())
+  prove every decision in first { decision.majority.margin() == margin }
+  prove every decision in rest { decision.majority.margin() < margin }
+  runs_are_margins(rest)
+  prove decisions == first + rest
+  prove with_margin(decisions, margin) == first
+  prove every other: Int {
+    if other != margin { with_margin(decisions, other) == with_margin(rest, other) }
+  }
+}
