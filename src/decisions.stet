@@ -36,15 +36,17 @@ pub spec fn stronger_than(decisions: [Decision], margin: Int) -> [Decision] {
   decisions.filter(decision => decision.majority.margin() > margin)
 }
 
-// Says that a majority is called outweighed exactly if strictly stronger ones lead from its loser
-// to its winner. Any other that's skipped is therefore put down to the tie rule.
+// Says that strictly stronger majorities are enough to lead from this one's loser to its winner.
+pub spec fn is_outweighed(decisions: [Decision], decision: Decision) -> Bool {
+  majority = decision.majority
+  leads(stronger_than(decisions, majority.margin()), majority.loser, majority.winner)
+}
+
+// Says that a majority is called outweighed exactly if it is, so that any other that's skipped is
+// put down to the tie rule.
 pub spec fn blames_rightly(decisions: [Decision]) -> Bool {
   every decision in decisions {
-    (decision.verdict is :outweighed) == leads(
-      stronger_than(decisions, decision.majority.margin()),
-      decision.majority.loser,
-      decision.majority.winner,
-    )
+    (decision.verdict is :outweighed) == is_outweighed(decisions, decision)
   }
 }
 

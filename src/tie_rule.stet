@@ -1,9 +1,11 @@
 // Finds every use of the tie rule in a ranking.
 part proofs/tie_rule
 
-import ./decisions { Decision }
+import ./decisions {
+  Decision, blames_rightly, is_outweighed, leads, skips_only_circles, stronger_than,
+}
 import ./lane { Lane }
-import ./ranking { Ranking, rank }
+import ./ranking { Ranking, is_allowed_at, rank }
 
 pub type Use =
   // all those of one margin, in the order that the rule gave them
@@ -115,9 +117,64 @@ spec fn is_strongest_first(decisions: [Decision]) -> Bool {
 
 // Returns whether the rule decided something here that another rule could have decided otherwise.
 pub fn Use.is_decisive(self) -> Bool {
+  claim if self is :open_place(_) { result }
+  claim if self is :equal_majorities(equals) {
+    result == any decision in equals { decision.verdict is :lost_tie }
+  }
+
   match self {
     :equal_majorities(equals) => equals.any(decision => decision.verdict is :lost_tie)
     :open_place(_) => true
+  }
+}
+
+// The harm that reporting is there to prevent: someone loses out, the judges' votes don't account
+// for it, and nobody is told.
+pub proof fn nobody_loses_out_in_silence(lanes: [Lane], candidate_count: Size) {
+  claim if rank(lanes, candidate_count) returns ranking {
+    if uses_in(ranking) returns all_uses {
+      skips_are_accounted_for(ranking, all_uses) and places_are_accounted_for(ranking, all_uses)
+    }
+  }
+
+  every_use_is_found(lanes, candidate_count)
+  if rank(lanes, candidate_count) returns ranking {
+    prove is_strongest_first(ranking.decisions)
+    prove every at, decision in ranking.decisions {
+      if decision.verdict is :lost_tie {
+        with_margin(ranking.decisions, decision.majority.margin()).size > 1
+      }
+    } by {
+      tie_is_lost_to_an_equal(ranking.decisions, at)
+    }
+
+    prove every at in 0..ranking.places.size - 1 {
+      ranking.places[at].passed_over.size > 0
+        or leads(ranking.decisions, ranking.places[at].candidate, ranking.places[at + 1].candidate)
+    } by {
+      spec next = ranking.places[at + 1].candidate
+      prove is_allowed_at(ranking, at + 1, next)
+      prove ranking.places[at].passed_over.size > 0 or not is_allowed_at(ranking, at, next)
+    }
+  }
+}
+
+// Says that strictly stronger majorities overrule each one that's skipped, or else that it's part
+// of a use that's called decisive.
+spec fn skips_are_accounted_for(ranking: Ranking, list: [Use]) -> Bool {
+  every decision in ranking.decisions {
+    decision.is_accepted() or is_outweighed(ranking.decisions, decision) or any use in list {
+      use is :equal_majorities(equals) and equals.has(decision) and use.is_decisive()
+    }
+  }
+}
+
+// Says that accepted majorities put each candidate above the next, or else that their place is
+// listed as open.
+spec fn places_are_accounted_for(ranking: Ranking, list: [Use]) -> Bool {
+  every at in 0..ranking.places.size - 1 {
+    leads(ranking.decisions, ranking.places[at].candidate, ranking.places[at + 1].candidate)
+      or list.has(:open_place(at))
   }
 }
 
