@@ -42,7 +42,7 @@ pub fn lane_from(scores: Scores) -> Lane {
   lane
 }
 
-fn votes(jury: [Scores], a: Size, b: Size) -> Size {
+pub fn votes(jury: [Scores], a: Size, b: Size) -> Size {
   jury.count(scores => scores[a] is some(x) and scores[b] is some(y) and x > y)
 }
 
@@ -50,7 +50,7 @@ fn reaches(accepted: [Majority], from: Size, to: Size) -> Bool {
   from == to or accepted.any(won => won.winner == from and reaches(accepted, won.loser, to))
 }
 
-data Expected {
+pub data Expected {
   decisions: List<Decision> = [],
   places: List<Place> = [],
   // Each use of the tie rule, and whether it made a difference.
@@ -58,7 +58,18 @@ data Expected {
   helped: Set<Size> = Set(),
 }
 
-fn slow_count(jury: [Scores], count: Size) -> Expected {
+// Returns the majorities that may be cited for skipping this one.
+pub fn Expected.overruling(self, skipped: Decision) -> List<Majority> {
+  earlier = @decisions[..@decisions.find(skipped) else panic("it wasn't taken")]
+  earlier
+    .filter(decision => decision.verdict is :accepted)
+    .map(decision => decision.majority)
+    .filter(won => skipped.verdict is :lost_tie or margin_of(won) > margin_of(skipped.majority))
+}
+
+pub fn margin_of(won: Majority) -> Int { won.votes_for - won.votes_against }
+
+pub fn slow_count(jury: [Scores], count: Size) -> Expected {
   var expected = Expected {}, accepted = List<Majority>()
   for margin in reverse 1..jury.size + 1 {
     stronger = copy accepted
@@ -116,7 +127,7 @@ fn real_count(jury: [Scores], count: Size) -> Expected {
   }
 }
 
-type CandidateCount = Size where it <= 8
+pub type CandidateCount = Size where it <= 8
 
 test "the count and the uses of the tie rule match a slow model" (
   seed: u32,
@@ -138,15 +149,14 @@ fn has_rare_cases(counts: [Expected]) -> Bool {
     and counts.any(count => count.places.size > 0 and count.places.size < 7)
 }
 
-test "they match on juries that are known to have the rare cases" {
-  var counts = List<Expected>()
-  for seed in 0..300 {
-    jury = random_jury(u32(seed), 7)
-    counts.push(slow_count(jury, 7))
-    expect real_count(jury, 7) == counts[seed]
-  }
+// Each has seven candidates.
+pub fn varied_juries() -> List<List<Scores>> {
+  List.filled_by(300, seed => random_jury(u32(seed), 7))
+}
 
-  expect has_rare_cases(counts)
+test "they match on juries that are known to have the rare cases" {
+  expect has_rare_cases(varied_juries().map(jury => slow_count(jury, 7)))
+  for jury in varied_juries() { expect real_count(jury, 7) == slow_count(jury, 7) }
 }
 
 fn permutations(count: Size) -> List<List<Size>> {

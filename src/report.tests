@@ -1,4 +1,8 @@
-import ./model { lane_from, random_jury }
+import ./model {
+  CandidateCount, Expected, Scores, lane_from, margin_of, random_jury, slow_count, varied_juries,
+  votes,
+}
+import ./phrases { level_pair, listed, name, ordinals, read_chain, score }
 import ./ranking { rank }
 import ./samples { jury_of, jury_with }
 
@@ -33,4 +37,162 @@ test "every use of the tie rule, every circle and every pair is written down" (s
   expect circles.lines.count(line => line.contains("skipped"))
     == ranking.decisions.count(decision => not decision.is_accepted())
   expect pairs.lines.size - 2 == ranking.places.size * (ranking.places.size - 1) / 2
+}
+
+// What follows writes down what each section should say, from the slow model.
+
+fn expected_decision(decision: Decision) -> Text {
+  "{score(decision.majority)}: " + match decision.verdict {
+    :accepted => "accepted"
+    :outweighed => "skipped"
+    :lost_tie => "skipped by the tie rule"
+  }
+}
+
+fn expected_opening(scores: [Scores], count: Size, expected: Expected) -> List<Text> {
+  var lines = List<Text>()
+  placed = expected.places.map(place => place.candidate)
+  for at, candidate in placed {
+    note = if expected.helped.has(candidate) { " (helped by the tie rule)" } else { "" }
+    lines.push("{at + 1}. {name(candidate)}{note}")
+  }
+
+  for candidate in 0..count {
+    if not placed.has(candidate) { lines.push("Not ranked by any judge: {name(candidate)}") }
+  }
+
+  if placed.is_empty() { return lines + ["", "Nobody has been ranked yet."] }
+  champion =
+    placed.first_where(a => placed.all(b => a == b or votes(scores, a, b) > votes(scores, b, a)))
+  skipped = expected.decisions.count(decision => decision.verdict is not :accepted)
+  decisive = expected.uses.count(((_, is_decisive)) => is_decisive)
+  lines + [
+    "",
+    "{champion.map(candidate => name(candidate)) else "Nobody"} beats every rival head to head.",
+    "Majorities skipped to avoid a circle: {skipped} of {expected.decisions.size}.",
+    "Uses of the tie rule: {expected.uses.size}, of which {decisive} made a difference.",
+  ]
+}
+
+// A circle may be shown by any chain that's strong enough.
+fn check_circles(lines: [Text], expected: Expected) {
+  skipped = expected.decisions.filter(decision => decision.verdict is not :accepted)
+  if skipped.is_empty() {
+    expect lines == ["The majorities form no circle."]
+    return
+  }
+
+  var at = 0
+  for decision in skipped {
+    expect lines[at] == "{expected_decision(decision)}. It would have closed a circle with:"
+    (winner, loser) = (decision.majority.winner, decision.majority.loser)
+    at += 1 + read_chain(lines[at + 1..], loser, winner, expected.overruling(decision)).size
+  }
+
+  expect at == lines.size
+}
+
+fn expected_ties(count: Size, expected: Expected) -> List<Text> {
+  var lines: List<Text> = ["The tie-break order, fixed before any lane was filled in:"]
+  for candidate in 0..count { lines.push("  {candidate + 1}. {name(candidate)}") }
+  if expected.uses.is_empty() { return lines + ["", "The rule wasn't used."] }
+
+  for number, (use, is_decisive) in expected.uses {
+    lines.push("")
+    match use {
+      :equal_majorities(equals) => {
+        subject = "{equals.size} majorities with a margin of {margin_of(equals[0].majority)}"
+        effect = if is_decisive { "decided which to skip" } else { "changed nothing" }
+        lines.push("Use {number + 1}: it ordered {subject}, which {effect}.")
+        for decision in equals { lines.push("  {expected_decision(decision)}") }
+      }
+      :open_place(at) => {
+        choice = "{ordinals[at]} place to {name(expected.places[at].candidate)}"
+        others = listed(expected.places[at].passed_over.map(other => name(other)))
+        lines.push("Use {number + 1}: it gave {choice}, ahead of {others}.")
+      }
+    }
+  }
+
+  lines
+}
+
+fn expected_pairs(scores: [Scores], expected: Expected) -> List<Text> {
+  var lines = expected.decisions.map(decision => expected_decision(decision))
+  placed = expected.places.map(place => place.candidate)
+  for at, a in placed {
+    for b in placed[at + 1..] {
+      if votes(scores, a, b) != votes(scores, b, a) { continue }
+      lines.push("{name(a)} and {name(b)}: {level_pair(scores, a, b)}")
+    }
+  }
+
+  lines
+}
+
+fn expected_lanes(scores: [Scores]) -> List<Text> {
+  var lines = List<Text>()
+  for judge, given in scores {
+    if judge > 0 { lines.push("") }
+    lines.push("Judge {judge + 1}")
+    for level in reverse 0..6 {
+      number = 1 + given.count(other => other is some(higher) and higher > level)
+      tied = names_given(given, level)
+      if not tied.is_empty() { lines.push("  {number}. {tied.join(" = ")}") }
+    }
+
+    if given.has(none) {
+      lines.push("  Abstains on {listed(names_given(given, none))}")
+    }
+  }
+
+  lines
+}
+
+fn names_given(given: Scores, wanted: Int?) -> List<Text> {
+  var names = List<Text>()
+  for candidate, level in given {
+    if level == wanted { names.push(name(candidate)) }
+  }
+
+  names
+}
+
+fn check_report(scores: [Scores], count: Size) {
+  jury = jury_with(scores.map(given => lane_from(given)), count)
+  ranking = rank(jury.lanes, count)
+  expected = slow_count(scores, count)
+  parts = sections(jury, ranking)
+  [opening, circles, ties, neighbors, pairs, lanes] = parts else panic("a section is missing")
+
+  expect opening.lines == expected_opening(scores, count, expected)
+  check_circles(circles.lines, expected)
+  expect ties.lines[2..] == expected_ties(count, expected)
+  expect pairs.lines[2..] == expected_pairs(scores, expected)
+  expect lanes.lines == expected_lanes(scores)
+
+  // The explanations have tests of their own.
+  var reasons = List<Text>()
+  for at in 1..expected.places.size {
+    reasons += explanation.of_pair(
+      jury,
+      ranking,
+      expected.places[at - 1].candidate,
+      expected.places[at].candidate,
+    )
+  }
+
+  expect neighbors.lines.join(" ").words().list() == reasons.join(" ").words().list()
+
+  // Laying it out for the file loses nothing.
+  shown = parts.flat_map(part => [part.title, "=".repeat(part.title.size)] + part.lines)
+  expect as_text(jury, ranking).words().list() == shown.join(" ").words().list()
+}
+
+test "each line of the report says what the slow model does" (seed: u32, count: CandidateCount) {
+  check_report(random_jury(seed, count), count)
+}
+
+test "that goes for the rare cases too" {
+  for scores in varied_juries() { check_report(scores, 7) }
 }

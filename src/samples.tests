@@ -27,7 +27,7 @@ pub fn lanes_of(pictures: Str) -> List<Lane> {
   pictures.split(',').map(picture => lane_of(picture))
 }
 
-const candidate_names: List<Text> = ["Ada", "Ben", "Cleo", "Dev", "Eva", "Finn", "Gus", "Hana"]
+pub const candidate_names: List<Text> = ["Ada", "Ben", "Cleo", "Dev", "Eva", "Finn", "Gus", "Hana"]
 
 // The candidates' names begin with their letters, and the judges are Judge 1, Judge 2 and so on.
 pub fn jury_with(lanes: [Lane], candidate_count: Size) -> Jury {
