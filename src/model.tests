@@ -46,7 +46,7 @@ pub fn votes(jury: [Scores], a: Size, b: Size) -> Size {
   jury.count(scores => scores[a] is some(x) and scores[b] is some(y) and x > y)
 }
 
-fn reaches(accepted: [Majority], from: Size, to: Size) -> Bool {
+pub fn reaches(accepted: [Majority], from: Size, to: Size) -> Bool {
   from == to or accepted.any(won => won.winner == from and reaches(accepted, won.loser, to))
 }
 
