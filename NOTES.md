@@ -10,6 +10,9 @@
   the tie-break order fills it, and that's reported as a use of the rule.
 - **Where does a candidate go whom no judge has ranked?** They get no place, and are nobody's rival.
   Otherwise someone who never played could come first by the tie-break order.
+- **May a name be corrected once the tie-break order is fixed?** We say yes, but the order keeps the
+  name that it was fixed with, the report gives both, and no other candidate may take either. So if
+  two candidates' lanes were entered under each other's names, the lanes have to be rearranged.
 
 ## What must always hold
 1. A judge who abstains on a candidate affects no comparison involving that candidate.
@@ -26,7 +29,8 @@
   saved, and is marked PROVISIONAL.
 - Once the tie-break order is fixed, a new candidate goes to its end and is marked as late. Nobody
   can be removed, so a candidate who withdraws is left out of every lane.
-- Names can be corrected, and judges added or removed, at any time.
+- Names can be corrected, and judges added or removed, at any time. In the jury's file, the lists of
+  candidates keep the fixed names, `renamed` has the corrections, and the lanes use the new names.
 - A name can't be blank or hold control characters. Two candidates, or two judges, can't have names
   that differ only in case.
 - Undo goes back as far as the start of this run or the fixing of the order, whichever is later.

@@ -3,8 +3,15 @@ import random
 import unicode
 import ./lane { Lane, Move }
 
-// A late candidate was added after the tie-break order was fixed.
-pub data Candidate { name: Text, is_late: Bool = false }
+pub data Candidate {
+  name: Text,
+  // The name that they have in the tie-break order. Once that's fixed, renaming leaves this alone.
+  fixed_name: Text,
+  // A late candidate was added after the order was fixed.
+  is_late: Bool = false,
+}
+
+pub fn Candidate.is_renamed(self) -> Bool { @name != @fixed_name }
 
 pub type Jury {
   // This is the tie-break order, and lanes refer to candidates by their positions in it.
@@ -31,6 +38,7 @@ pub table Refusal  | message: Str {
   blank_name       | "A name can't be blank."
   unprintable_name | "A name can't hold control characters."
   name_taken       | "That name is already on the list."
+  name_reserved    | "Another candidate has that name in the fixed tie-break order."
   order_fixed      | "The tie-break order is fixed, so it can't be changed."
   order_not_fixed  | "The tie-break order has to be fixed before a lane is filled in."
 }
@@ -55,14 +63,16 @@ pub fn Jury.unfinished_judges(self) -> List<Text> {
 }
 
 pub fn Jury.add_candidate(edit self, typed: Str) {
-  name = checked_name(typed, @candidate_names())
-  @candidates.push(Candidate { name, is_late: @is_order_fixed })
+  name = checked_candidate_name(typed, @candidates)
+  @candidates.push(Candidate { name, fixed_name: name, is_late: @is_order_fixed })
 }
 
 pub fn Jury.rename_candidate(edit self, candidate: Size, typed: Str) {
-  var others = @candidate_names()
+  var others = copy @candidates
   others.remove(candidate)
-  @candidates[candidate].name = checked_name(typed, others)
+  name = checked_candidate_name(typed, others)
+  if not @is_order_fixed { @candidates[candidate].fixed_name = name }
+  @candidates[candidate].name = name
 }
 
 pub fn Jury.remove_candidate(edit self, candidate: Size) {
@@ -104,6 +114,14 @@ pub fn Jury.arrange(edit self, judge: Size, candidate: Size, move: Move) {
 
   if not @is_order_fixed { fail Refusal.order_not_fixed }
   @lanes[judge].apply(candidate, move)
+}
+
+// Taking over someone's fixed name would move that name to another spot in the tie-break order.
+fn checked_candidate_name(typed: Str, others: [Candidate]) -> Text {
+  name = checked_name(typed, others.map(other => other.name))
+  key = unicode.name_key(name)
+  if others.any(other => unicode.name_key(other.fixed_name) == key) { fail Refusal.name_reserved }
+  name
 }
 
 // Returns the name as it's stored, if a reader could tell it from all of the others.

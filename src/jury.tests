@@ -41,8 +41,30 @@ test "a late candidate joins the end of the order, unplaced" {
   var jury = trio()
   jury.fix_order()
   jury.add_candidate("Dev")
-  expect jury.candidates[3] == Candidate { name: "Dev", is_late: true }
+  expect jury.candidates[3] == Candidate { name: "Dev", fixed_name: "Dev", is_late: true }
   expect not jury.candidates[2].is_late and jury.lanes[0].standing(3) is :unplaced
+}
+
+test "renaming can't swap two candidates in a fixed order, or send one to its end" {
+  var jury = trio()
+  jury.fix_order()
+  jury.rename_candidate(0, "Spare")
+  name = each("Ada", " ADA")
+  expect jury.rename_candidate(1, name) fails :name_reserved
+  expect jury.add_candidate(name) fails :name_reserved
+  expect jury.candidate_names() == ["Spare", "Ben", "Cleo"]
+
+  jury.rename_candidate(0, "Ada")
+  expect not jury.candidates[0].is_renamed()
+}
+
+test "until the order is fixed, a name that's given up is free" {
+  var jury = trio()
+  for (candidate, name) in [(0, "Spare"), (1, "Ada"), (0, "Ben")] {
+    jury.rename_candidate(Size(candidate), name)
+  }
+
+  expect jury.candidates.map(candidate => candidate.fixed_name) == ["Ben", "Ada", "Cleo"]
 }
 
 test "drawing lots can give any order" {

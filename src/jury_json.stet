@@ -4,12 +4,16 @@ import ./jury { Jury, Refusal }
 import ./lane { Move }
 
 data Saved {
-  // In the tie-break order, which goes on with the late candidates.
+  // The fixed names, in the tie-break order, which goes on with the late candidates.
   candidates: List<Text>,
   late_candidates: List<Text> = [],
   is_order_fixed: Bool,
+  // The lanes use the new names.
+  renamed: List<Renaming> = [],
   judges: List<SavedLane>,
 }
+
+data Renaming { from: Text, to: Text }
 
 // `ranking` goes from best to worst, with those who are tied in one group.
 data SavedLane { name: Text, ranking: List<List<Text>> = [], abstains_on: List<Text> = [] }
@@ -20,9 +24,12 @@ pub data Invalid { reason: Text }
 
 pub fn encode(jury: Jury) -> Text {
   saved = Saved {
-    candidates: jury.candidates.filter(entry => not entry.is_late).map(entry => entry.name),
-    late_candidates: jury.candidates.filter(entry => entry.is_late).map(entry => entry.name),
+    candidates: jury.candidates.filter(entry => not entry.is_late).map(entry => entry.fixed_name),
+    late_candidates: jury.candidates.filter(entry => entry.is_late).map(entry => entry.fixed_name),
     is_order_fixed: jury.is_order_fixed,
+    renamed: jury.candidates
+      .filter(entry => entry.is_renamed())
+      .map(entry => Renaming { from: entry.fixed_name, to: entry.name }),
     judges: jury.lanes.map(lane => SavedLane {
       name: lane.judge,
       ranking: lane.groups().map(group => jury.names(group)),
@@ -50,6 +57,8 @@ pub fn decode(bytes: [u8]) -> Jury {
     jury.add_candidate(name) catch e { fail refused(name, e) }
   }
 
+  for renaming in saved.renamed { rename(edit jury, renaming) }
+
   for judge, lane in saved.judges {
     jury.add_judge(lane.name) catch e { fail refused(lane.name, e) }
     for group in lane.ranking {
@@ -62,6 +71,13 @@ pub fn decode(bytes: [u8]) -> Jury {
   }
 
   jury
+}
+
+fn rename(edit jury: Jury, renaming: Renaming) {
+  candidate = jury.candidates.find_where(entry => entry.fixed_name == renaming.from)
+    else fail Invalid { reason: "{json.quote(renaming.from)} is renamed, but isn't a candidate" }
+
+  jury.rename_candidate(candidate, renaming.to) catch e { fail refused(renaming.to, e) }
 }
 
 fn enter(edit jury: Jury, judge: Size, name: Str, move: Move) {

@@ -16,6 +16,14 @@ test "a jury reads back as it was" (seed: u32) {
   expect decode(encode(jury)) == jury
 }
 
+test "so do the names that the order was fixed with" {
+  var jury = jury_of("B A", 2)
+  jury.add_candidate("Zed")
+  jury.rename_candidate(0, "Adah")
+  jury.rename_candidate(2, "Zedd")
+  expect decode(encode(jury)) == jury
+}
+
 test "so does one whose order isn't fixed" {
   var jury = Jury.new()
   jury.add_candidate("Ada")
@@ -36,6 +44,12 @@ test "a file that breaks a rule is refused, with the reason" {
   expect problem("Ben", "ada") == `"ada": That name is already on the list.`
   expect problem("true", "false").contains("has to be fixed before")
   expect problem("true", `false,"late_candidates":["Eva"]`).contains("late candidates")
+  expect problem("true", `true,"late_candidates":["ben"]`).contains("already on the list")
+  expect problem("Ito", " ") == `" ": A name can't be blank.`
+  expect problem("true", `true,"renamed":[{"from":"Eva","to":"Eve"}]`)
+    == `"Eva" is renamed, but isn't a candidate`
+  expect problem("true", `true,"renamed":[{"from":"Ada","to":"Eva"},{"from":"Ben","to":"Ada"}]`)
+    == `"Ada": Another candidate has that name in the fixed tie-break order.`
   expect problem("ranking", "rankings").starts_with(`"judges[0].*": isn't known`)
 }
 

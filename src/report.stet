@@ -122,8 +122,9 @@ fn tie_rule_lines(jury: Jury, ranking: Ranking) -> List<Text> {
   state = if jury.is_order_fixed { "fixed before any lane was filled in" } else { "not fixed yet" }
   lines.push("The tie-break order, {state}:")
   for at, candidate in jury.candidates {
-    note = if candidate.is_late { " (added after it was fixed)" } else { "" }
-    lines.push("  {at + 1}. {candidate.name}{note}")
+    late = if candidate.is_late { " (added after it was fixed)" } else { "" }
+    renamed = if candidate.is_renamed() { " (since renamed {candidate.name})" } else { "" }
+    lines.push("  {at + 1}. {candidate.fixed_name}{late}{renamed}")
   }
 
   all_uses = tie_rule.uses_in(ranking)

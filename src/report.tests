@@ -28,6 +28,17 @@ test "a late candidate is marked in the tie-break order" {
   expect text_of(jury).contains("2. Zed (added after it was fixed)")
 }
 
+test "the tie-break order is given as it was fixed, even after a swap by names that look alike" {
+  var jury = jury_of("AB", 2)
+  jury.rename_candidate(0, "Ben.")
+  jury.rename_candidate(1, "Ada.")
+  expect text_of(jury).contains("""
+    The tie-break order, fixed before any lane was filled in:
+      1. Ada (since renamed Ben.)
+      2. Ben (since renamed Ada.)
+    """)
+}
+
 test "every use of the tie rule, every circle and every pair is written down" (seed: u32) {
   jury = jury_with(random_jury(seed, 7).map(scores => lane_from(scores)), 7)
   ranking = rank(jury.lanes, 7)

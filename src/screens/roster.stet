@@ -34,8 +34,9 @@ fn hints(app: App) -> List<(Str, Str)> {
 fn candidate_rows(app: App) -> List<Row> {
   var rows = List<Row>()
   for at, candidate in app.jury().candidates {
-    note = if candidate.is_late { " (added late)" } else { "" }
-    text = "{"{at + 1}".pad_start(3)} {candidate.name}{note}"
+    late = if candidate.is_late { " (added late)" } else { "" }
+    renamed = if candidate.is_renamed() { " (was {candidate.fixed_name})" } else { "" }
+    text = "{"{at + 1}".pad_start(3)} {candidate.name}{late}{renamed}"
     rows.push(Row { text, has_cursor: at == app.candidate })
   }
 

@@ -31,6 +31,13 @@ test "fixing the order asks first, and then nothing changes it" {
   expect after("fy").is_order_fixed and after("fy1KdxuuK") == after("fy")
 }
 
+test "a candidate who is renamed in a fixed order keeps their old name from everyone else" {
+  var chair = Chair.new(Jury.new())
+  expect chair.press("aAda\rBen\r\rfykrh\r").contains("1 Adah (was Ada)")
+  expect chair.press("jr\x7f\x7f\x7fAda\r").contains("Another candidate has that name")
+  expect chair.app.jury().candidate_names() == ["Adah", "Ben"]
+}
+
 test "removing a candidate from a fixed order says what to do instead" {
   var chair = Chair.new(Jury.new())
   expect chair.press("aAda\r\rfyx").contains("To withdraw Ada, press x on them in every lane.")
