@@ -22,16 +22,53 @@ pub type Jury {
   // No lane has anything in it until the tie-break order is fixed.
   claim @is_order_fixed or every lane in @lanes { lane.standings.is_empty() }
 
-  // From then on it stays fixed. A late candidate may join the end, and one name may be corrected.
-  claim every method {
-    if old @is_order_fixed {
-      @is_order_fixed and keeps_order(old @candidates, @candidates)
-    }
+  // Until then, nobody counts as late or as renamed.
+  claim @is_order_fixed
+    or every entry in @candidates { not entry.is_late and not entry.is_renamed() }
+
+  // No name, whether current or fixed, belongs to two candidates. So none can move in the order.
+  claim every i in 0..@candidates.size, j in 0..@candidates.size {
+    i == j or can_tell_apart(@candidates[i], @candidates[j])
   }
 
-spec fn keeps_order(before: [Candidate], after: [Candidate]) -> Bool {
-  before.size <= after.size
-    and every i in 0..before.size, j in 0..i { before[i] == after[i] or before[j] == after[j] }
+  // Late candidates come after all of the others.
+  claim every i in 0..@candidates.size, j in 0..i {
+    @candidates[i].is_late or not @candidates[j].is_late
+  }
+
+  claim every method { keeps_order(old self, self) }
+
+  // Only a correction changes a name in a fixed order.
+  claim every method except [rename_candidate] {
+    if old @is_order_fixed { (old @candidates).is_prefix_of(@candidates) }
+  }
+
+  // Editing the roster changes nothing that a judge has said.
+  claim every method except [arrange, remove_judge] {
+    old @lanes.size <= @lanes.size
+      and every judge, lane in old @lanes { @lanes[judge].standings == lane.standings }
+  }
+
+// Says that an order that was fixed still is, and is as it was, though late candidates may have
+// joined its end.
+pub spec fn keeps_order(before: Jury, after: Jury) -> Bool {
+  if not before.is_order_fixed { return true }
+  after.is_order_fixed
+    and before.candidates.size <= after.candidates.size
+    and every at, entry in after.candidates {
+      if at < before.candidates.size {
+        entry.fixed_name == before.candidates[at].fixed_name
+          and entry.is_late == before.candidates[at].is_late
+      } else {
+        entry.is_late
+      }
+    }
+}
+
+spec fn can_tell_apart(a: Candidate, b: Candidate) -> Bool {
+  unicode.name_key(a.name) != unicode.name_key(b.name)
+    and unicode.name_key(a.name) != unicode.name_key(b.fixed_name)
+    and unicode.name_key(a.fixed_name) != unicode.name_key(b.fixed_name)
 }
 
 pub table Refusal  | message: Str {
@@ -68,6 +105,10 @@ pub fn Jury.add_candidate(edit self, typed: Str) {
 }
 
 pub fn Jury.rename_candidate(edit self, candidate: Size, typed: Str) {
+  // Nobody else is touched.
+  claim @candidates.size == old @candidates.size
+  claim every at, entry in @candidates { at == candidate or entry == (old @candidates)[at] }
+
   var others = copy @candidates
   others.remove(candidate)
   name = checked_candidate_name(typed, others)
@@ -87,10 +128,18 @@ pub fn Jury.swap_candidates(edit self, a: Size, b: Size) {
 
 pub fn Jury.draw_lots(edit self, edit rng: random.Rng) {
   if @is_order_fixed { fail Refusal.order_fixed }
+  spec before = @candidates
+  prove before.all_distinct(entry => unicode.name_key(entry.name))
   rng.shuffle(edit @candidates)
+  proof permutation_distinct(@candidates, before, entry => unicode.name_key(entry.name))
 }
 
-pub fn Jury.fix_order(edit self) { @is_order_fixed = true }
+pub fn Jury.fix_order(edit self) {
+  // What's fixed is the order that the chair was looking at.
+  claim @is_order_fixed and @candidates == old @candidates
+
+  @is_order_fixed = true
+}
 
 pub fn Jury.add_judge(edit self, typed: Str) {
   @lanes.push(Lane.new(checked_name(typed, @judge_names())))
@@ -102,7 +151,11 @@ pub fn Jury.rename_judge(edit self, judge: Size, typed: Str) {
   @lanes[judge].judge = checked_name(typed, others)
 }
 
-pub fn Jury.remove_judge(edit self, judge: Size) { @lanes.remove(judge) }
+pub fn Jury.remove_judge(edit self, judge: Size) {
+  claim @lanes == (old @lanes).without(judge)
+
+  @lanes.remove(judge)
+}
 
 pub fn Jury.arrange(edit self, judge: Size, candidate: Size, move: Move) {
   require judge < @lanes.size and candidate < @candidates.size
@@ -111,6 +164,10 @@ pub fn Jury.arrange(edit self, judge: Size, candidate: Size, move: Move) {
   claim @lanes.size == old @lanes.size
   claim every other in 0..@lanes.size { other == judge or @lanes[other] == (old @lanes)[other] }
   claim lane.agree_except_on(@lanes[judge], (old @lanes)[judge], candidate)
+
+  // Once the order is fixed, no move is refused, and an abstention is always recorded.
+  claim succeeds == @is_order_fixed
+  claim if succeeds and move is :abstain { @lanes[judge].standing(candidate) is :abstained }
 
   if not @is_order_fixed { fail Refusal.order_not_fixed }
   @lanes[judge].apply(candidate, move)
