@@ -33,7 +33,8 @@
   candidates keep the fixed names, `renamed` has the corrections, and the lanes use the new names.
 - A name can't be blank or hold control characters. Two candidates, or two judges, can't have names
   that differ only in case.
-- Undo goes back as far as the start of this run or the fixing of the order, whichever is later.
+- Undo goes back as far as the start of this run or the fixing of the order, whichever is later. It can
+  take back the adding of a late candidate.
 - A third selected candidate replaces the second.
 - The jury's file is saved a fifth of a second after a change, and on leaving. A failure stays on
   the screen, and the save is tried again. If it still fails on leaving, the jury is printed.

@@ -2,6 +2,7 @@
 import random
 import ./jury { Jury }
 import ./jury_json
+import ./report
 import ./samples { jury_of }
 import ./screens/chair { Chair }
 
@@ -32,6 +33,29 @@ test "no keys cause a panic, change a fixed order, or make a jury that can't be 
 
     saved = jury_json.encode(after)
     expect jury_json.encode(jury_json.decode(saved)) == saved
+  }
+}
+
+const roster_keys: List<Text> = [
+  "j", "k", "J", "K", "d", "x", "u", "r\x15Ada\r", "r\x15Ben\r", "r\x15Spare\r", "aAda\r", "aZed\r",
+]
+
+test "no renaming moves a name in a fixed order, even over several runs" (seed: u32) {
+  var rng = random.new(seed), jury = jury_of("ABC", 3)
+  for _ in 0..4 {
+    var chair = Chair.new(jury_json.decode(jury_json.encode(jury)))
+    _ = chair.press("1")
+    for _ in 0..10 {
+      // Esc closes a dialog that's left open.
+      for keys in [roster_keys[rng.below(roster_keys.size)], "\x1b"] { _ = chair.press(keys) }
+      jury = chair.app.jury()
+      text = report.as_text(jury, chair.app.sheet.ranking)
+      for at, name in ["Ada", "Ben", "Cleo"] {
+        expect (jury.candidate_names().find(name) else at) == at
+        note = if jury.name(at) == name { "" } else { " (since renamed {jury.name(at)})" }
+        expect text.contains("\n  {at + 1}. {name}{note}\n")
+      }
+    }
   }
 }
 

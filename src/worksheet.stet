@@ -1,5 +1,5 @@
 // A jury that's being edited, with its ranking and the versions that undo goes back to.
-import ./jury { Jury, Refusal }
+import ./jury { Jury, Refusal, keeps_order }
 import ./ranking { Ranking, rank }
 
 // The interface copies its state at every key, so the large parts are shared.
@@ -14,12 +14,21 @@ pub type Worksheet {
   // Undo can't reopen the tie-break order.
   claim every earlier in @past { earlier.is_order_fixed == @jury.is_order_fixed }
 
+  // Nor can it bring back a different one.
+  claim every earlier in @past { keeps_order(earlier.value, @jury.value) }
+  claim every i in 0..@past.size, j in 0..i { keeps_order(@past[j].value, @past[i].value) }
+
+  // Whatever action it's given, a fixed order stays fixed and as it was.
+  claim every method except [undo] { keeps_order((old @jury).value, @jury.value) }
+
 pub fn Worksheet.new(take jury: Jury) -> Worksheet {
   ranking = rank(jury.lanes, jury.candidates.size)
   Worksheet { jury: Frozen.of(jury), ranking: Frozen.of(ranking) }
 }
 
 pub fn Worksheet.change(edit self, action: fn(edit Jury) fails Refusal) {
+  claim if fails { self == old self }
+
   var next = copy @jury.value
   action(edit next)
   if next == @jury.value { return }
@@ -32,6 +41,9 @@ pub fn Worksheet.change(edit self, action: fn(edit Jury) fails Refusal) {
 // Returns false if there's nothing to undo.
 pub fn Worksheet.undo(edit self) -> Bool {
   claim @jury.is_order_fixed == old @jury.is_order_fixed
+
+  // All that it can take from a fixed order is late candidates.
+  claim keeps_order(@jury.value, (old @jury).value)
 
   @jury = @past.pop() else return false
   @ranking = Frozen.of(rank(@jury.lanes, @jury.candidates.size))
