@@ -39,6 +39,8 @@ pub type App {
   // Why the work isn't on the disk. This stays on the screen until a save succeeds.
   pub save_problem: Text? = none,
 }
+  // The report on show is never out of date.
+  claim @report_lines == Frozen.of(lines_to_show(@screen, @sheet))
 
 pub fn App.new(take jury: Jury) -> App {
   screen: Screen = if jury.is_order_fixed { :lanes } else { :roster }
@@ -54,33 +56,33 @@ pub fn App.change(edit self, action: fn(edit Jury) fails Refusal) -> Bool {
     return false
   }
 
+  @report_lines = Frozen.of(lines_to_show(@screen, @sheet))
   @keep_cursor_in_range()
-  @refresh_report()
   true
 }
 
 pub fn App.undo(edit self) {
   @notice = if @sheet.undo() { "Undone." } else { "There's nothing to undo." }
+  @report_lines = Frozen.of(lines_to_show(@screen, @sheet))
   @keep_cursor_in_range()
-  @refresh_report()
 }
 
 pub fn App.open(edit self, screen: Screen) {
   @screen = screen
-  @refresh_report()
+  @report_lines = Frozen.of(lines_to_show(@screen, @sheet))
 }
 
-fn App.refresh_report(edit self) {
+fn lines_to_show(screen: Screen, sheet: Worksheet) -> List<ReportLine> {
   var lines = List<ReportLine>()
-  if @screen is :reasoning {
-    for section in report.sections(@jury(), @sheet.ranking) {
-      if not lines.is_empty() { lines.push(ReportLine { text: "" }) }
-      lines.push(ReportLine { text: section.title, is_title: true })
-      lines += section.lines.map(text => ReportLine { text })
-    }
+  if screen is not :reasoning { return lines }
+
+  for section in report.sections(sheet.jury.value, sheet.ranking) {
+    if not lines.is_empty() { lines.push(ReportLine { text: "" }) }
+    lines.push(ReportLine { text: section.title, is_title: true })
+    lines += section.lines.map(text => ReportLine { text })
   }
 
-  @report_lines = Frozen.of(lines)
+  lines
 }
 
 // Moves the cursor through all of the candidates, in the order that a screen shows them.
