@@ -30,12 +30,29 @@ pub fn Lane.prefers(self, better: Size, worse: Size) -> Bool {
 
 // Returns the ranked candidates from best to worst, with those who are tied in one group.
 pub fn Lane.groups(self) -> List<List<Size>> {
+  // The groups are what's shown and saved, and they say just what's counted.
+  claim every x: Size {
+    @is_ranked(x) == any group in result { group.has(x) }
+  }
+
+  claim every i, upper in result, j, lower in result, x in upper, y in lower {
+    @prefers(x, y) == (i < j)
+  }
+
   var levels = @levels().sorted()
   levels.dedup()
+  prove every x: Size {
+    if @standing(x) is :ranked(level) { levels.has(level) }
+  }
+
   levels.map(level => @candidates_with(:ranked(level), @standings.size))
 }
 
 pub fn Lane.candidates_with(self, standing: Standing, candidate_count: Size) -> List<Size> {
+  claim every x: Size {
+    result.has(x) == (x < candidate_count and @standing(x) == standing)
+  }
+
   var found = List<Size>()
   for candidate in 0..candidate_count {
     if @standing(candidate) == standing { found.push(candidate) }
