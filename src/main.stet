@@ -14,6 +14,9 @@ import ./ranking_file
 import ./report
 import ./view
 
+// Only these two write to the disk, and each checks what it's replacing.
+claim never uses files except [files.read, JuryFile.save, ranking_file.save]
+
 // Combines the rankings of an audition jury.
 data Options {
   jury: cli.File,     // keeps the names and the lanes, and is saved as you work

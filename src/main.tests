@@ -2,7 +2,8 @@
 import tasks
 import extra/tui
 import server/scenarios {
-  HostProcess, becomes_true, main_host, read_file, run_command, start_command, write_file,
+  HostProcess, becomes_true, main_host, power_loss, read_file, run_command, start_command,
+  write_file,
 }
 
 const arguments = "jury.json ranking.txt"
@@ -76,6 +77,19 @@ test "a change is on the disk within a second, even if the program is killed" wi
   })
 }
 
+test "a power cut loses no more than the last second's work" with scenarios {
+  on_a_machine(() => {
+    program = start()
+    press(program, "aAda\r", "1 Ada")
+    _ = tasks.sleep(1s)
+    program.type_text("Ben\r")
+    delay = each(0ms, 100ms, 200ms, 201ms, 1s)
+    _ = tasks.sleep(delay)
+    power_loss()
+    expect saved_names() == ["Ada", "Ben"] or delay < 1s and saved_names() == ["Ada"]
+  })
+}
+
 test "a full disk is shown until a save works" with scenarios {
   on_a_machine(() => {
     program = start()
@@ -130,6 +144,15 @@ test "a file that isn't a jury is left alone" with scenarios {
     outcome = run_command(arguments)
     expect outcome.exit_code == 1 and outcome.stderr.contains("doesn't hold a jury")
     expect read_file("jury.json") == "shopping list"
+  })
+}
+
+test "a wrong command line and a jury that can't be read have their own exit codes" with scenarios {
+  on_a_machine(() => {
+    expect run_command("jury.json").exit_code == 2
+    write_file("jury.json/inside.txt", "")
+    outcome = run_command(arguments)
+    expect outcome.exit_code == 1 and outcome.stderr.contains("jury.json")
   })
 }
 
