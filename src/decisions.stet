@@ -78,6 +78,8 @@ pub fn decide(majorities: [Majority], candidate_count: Size) -> (List<Decision>,
   for i, majority in majorities {
     invariant decisions.size == i and every j in 0..i { decisions[j].majority == majorities[j] }
     invariant follows_from(order, decisions)
+
+    // `from_stronger` is the order as it stood before the first majority of the latest margin.
     invariant from_stronger.size == candidate_count
     invariant follows_from(
       from_stronger,

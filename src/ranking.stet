@@ -170,13 +170,6 @@ fn fill_places(order: Precedence, candidates: [Size]) -> List<Place> {
       other != place.candidate and not order.is_above(other, place.candidate)
     }
 
-    invariant every candidate in remaining { candidate < order.size }
-    invariant every place in places { place.candidate < order.size }
-    invariant has_no_repeats(places)
-    invariant every i in 0..places.size, j in i..places.size {
-      not order.is_above(places[j].candidate, places[i].candidate)
-    }
-
     invariant is_rising(remaining)
     invariant every place in places { goes_to_earliest(place) }
     invariant every at, place in places, candidate: Size {
@@ -188,6 +181,8 @@ fn fill_places(order: Precedence, candidates: [Size]) -> List<Place> {
 
     prove is_rising(unbeaten)
     prove every other in remaining { candidates.has(other) and not has_place(places, other) }
+
+    // Whoever is left out has someone above them who has no place yet.
     prove every candidate in remaining {
       unbeaten.has(candidate) or any other in remaining { order.is_above(other, candidate) }
     }

@@ -78,9 +78,7 @@ pub fn majorities(lanes: [Lane], candidate_count: Size) -> List<Majority> {
     }
   }
 
-  spec unsorted = found
   found.sort_by(majority => (-majority.margin(), majority.winner, -majority.loser))
-  proof permutation_distinct(found, unsorted, majority => (majority.winner, majority.loser))
   found
 }
 

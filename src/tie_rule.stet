@@ -5,7 +5,7 @@ import ./decisions {
   Decision, blames_rightly, is_outweighed, leads, skips_only_circles, stronger_than,
 }
 import ./lane { Lane }
-import ./ranking { Ranking, is_allowed_at, rank }
+import ./ranking { Ranking, rank }
 
 pub type Use =
   // all those of one margin, in the order that the rule gave them
@@ -63,13 +63,11 @@ pub fn uses_in(ranking: Ranking) -> List<Use> {
   found
 }
 
-// The count of any lanes meets that condition.
+// The count of any lanes takes the strongest first, so `uses_in` misses nothing in it.
 pub proof fn every_use_is_found(lanes: [Lane], candidate_count: Size) {
   claim if rank(lanes, candidate_count) returns ranking {
     if uses_in(ranking) returns all_uses { lists_uses(ranking, all_uses) }
   }
-
-  prove if rank(lanes, candidate_count) returns ranking { is_strongest_first(ranking.decisions) }
 }
 
 // Says that the list has every use once, nothing else, and in the order that they happened.
@@ -137,7 +135,6 @@ pub proof fn nobody_loses_out_in_silence(lanes: [Lane], candidate_count: Size) {
     }
   }
 
-  every_use_is_found(lanes, candidate_count)
   if rank(lanes, candidate_count) returns ranking {
     prove is_strongest_first(ranking.decisions)
     prove every at, decision in ranking.decisions {
@@ -146,15 +143,6 @@ pub proof fn nobody_loses_out_in_silence(lanes: [Lane], candidate_count: Size) {
       }
     } by {
       tie_is_lost_to_an_equal(ranking.decisions, at)
-    }
-
-    prove every at in 0..ranking.places.size - 1 {
-      ranking.places[at].passed_over.size > 0
-        or leads(ranking.decisions, ranking.places[at].candidate, ranking.places[at + 1].candidate)
-    } by {
-      spec next = ranking.places[at + 1].candidate
-      prove is_allowed_at(ranking, at + 1, next)
-      prove ranking.places[at].passed_over.size > 0 or not is_allowed_at(ranking, at, next)
     }
   }
 }

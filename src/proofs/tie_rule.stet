@@ -46,13 +46,8 @@ proof fn tie_is_lost_to_an_equal(decisions: [Decision], at: Size) {
   spec margin = decisions[at].majority.margin()
   claim if decisions[at].verdict is :lost_tie { with_margin(decisions, margin).size > 1 }
 
-  prove decisions == decisions[..at] + decisions[at..]
   if at == 0 or decisions[at - 1].majority.margin() > margin {
-    prove stronger_than(decisions[..at], margin) == decisions[..at]
     prove stronger_than(decisions[at..], margin).size == 0
     prove stronger_than(decisions, margin) == decisions[..at]
-  } else {
-    prove with_margin(decisions[..at], margin).has(decisions[at - 1])
-    prove with_margin(decisions[at..], margin).has(decisions[at])
   }
 }
