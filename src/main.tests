@@ -203,6 +203,14 @@ test "a ranking never replaces another kind of file, such as the jury's own" wit
   })
 }
 
+test "a ranking does replace an empty file" with scenarios {
+  on_a_machine(() => {
+    write_file("ranking.txt", "")
+    press(start(), setup_keys + "\r\rs", "is saved")
+    expect read_file("ranking.txt") is some(text) and text.contains("1. Ada\n2. Ben\n")
+  })
+}
+
 test "a ranking that can't be saved says so, and leaves the old one" with scenarios {
   on_a_machine(() => {
     program = start()

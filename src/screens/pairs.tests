@@ -1,4 +1,6 @@
-import /src/samples { jury_of }
+import /src/model { lane_from, random_jury, slow_count, votes }
+import /src/phrases { name }
+import /src/samples { jury_of, jury_with }
 import ./chair { Chair }
 
 test "the grid marks skipped majorities and level pairs" {
@@ -10,6 +12,36 @@ test "the grid marks skipped majorities and level pairs" {
     │Cleo              2–1!   1–2     ·     1–1=     │
     │Dev               1–1=   1–1=   1–1=    ·       │
     """
+}
+
+test "each cell of the grid has the slow model's score and verdict" (seed: u32) {
+  scores = random_jury(seed, 7)
+  expected = slow_count(scores, 7)
+  skipped = expected.decisions
+    .filter(decision => decision.verdict is not :accepted)
+    .map(decision => (decision.majority.winner, decision.majority.loser))
+  var order = expected.places.map(place => place.candidate)
+  for candidate in 0..7 { order.push_unique(candidate) }
+
+  var chair = Chair.new(jury_with(scores.map(given => lane_from(given)), 7))
+  grid = chair.press("4").replace("│", "").lines()[2..10].map(line => line.words().list().join(" "))
+  expect grid[0] == order.map(candidate => name(candidate)).join(" ")
+  for row, a in order {
+    cells = order.map(b => {
+      (won, lost) = (votes(scores, a, b), votes(scores, b, a))
+      mark = if won == lost {
+        "="
+      } else if skipped.has((a, b)) or skipped.has((b, a)) {
+        "!"
+      } else {
+        ""
+      }
+
+      if a == b { "·" } else { "{won}–{lost}{mark}" }
+    })
+
+    expect grid[row + 1] == "{name(a)} {cells.join(" ")}"
+  }
 }
 
 test "Enter explains the pair at the cursor" {

@@ -1,4 +1,6 @@
-import /src/samples { jury_of }
+import /src/model { lane_from, random_jury, slow_count }
+import /src/phrases { name }
+import /src/samples { jury_of, jury_with }
 import ./chair { Chair }
 
 test "selecting two candidates explains their positions, and a third replaces the second" {
@@ -29,4 +31,32 @@ test "a long explanation scrolls" {
   var chair = Chair.new(jury_of("A B C, B C A, C A B", 3), (80, 12))
   expect not chair.press("3\rjj\r").contains("For Cleo")
   expect chair.press("\x1b[6~\x1b[6~").contains("For Cleo")
+}
+
+// Returns the rows of the last panel on the screen, or else of the first.
+fn panel_rows(screen: Str, is_last: Bool) -> List<Text> {
+  screen.lines().filter(line => line.starts_with("│")).map(line => {
+    cells = line.split_text("│").list()
+    cells[if is_last { cells.size - 2 } else { 1 }].words().list().join(" ")
+  })
+}
+
+test "this screen and the lanes' show the slow model's order, and mark whom the tie rule helped" (
+  seed: u32,
+) {
+  scores = random_jury(seed, 7)
+  expected = slow_count(scores, 7)
+  var wanted = List<Text>()
+  for at, place in expected.places {
+    wanted.push(
+      "{at + 1}{if expected.helped.has(place.candidate) { "*" } else { "" }} {name(place.candidate)}"
+    )
+  }
+
+  var chair = Chair.new(jury_with(scores.map(given => lane_from(given)), 7))
+  for (key, is_last) in [("2", true), ("3", false)] {
+    shown = panel_rows(chair.press(key), is_last)
+    expect shown[..wanted.size] == wanted
+    expect shown.has("* tie rule helped") == not expected.helped.is_empty()
+  }
 }

@@ -24,6 +24,17 @@ test "names can be moved, corrected and removed, and that can be undone" {
   expect after("krji\r").candidate_names() == ["Ada", "Benji", "Cleo"]
   expect after("xxxxu").candidate_names() == ["Ada"]
   expect after("lxrh\r").judge_names() == ["Itoh"]
+  expect after("lre\r").judge_names() == ["Ito", "Rothe"]
+}
+
+test "drawing lots again and again gives every order" {
+  var chair = Chair.new(after("")), seen = Set<List<Text>>()
+  for _ in 0..200 {
+    _ = chair.press("d")
+    seen.add(chair.app.jury().candidate_names())
+  }
+
+  expect seen.size == 6
 }
 
 test "fixing the order asks first, and then nothing changes it" {
