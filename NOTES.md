@@ -20,6 +20,7 @@
 3. A majority is only overruled if it would close a circle of accepted majorities that are at least
    as strong. The ranking follows every other majority, and has each ranked candidate once.
 4. The tie rule is fixed before any lane is filled in, and every use of it is reported.
+   No edit, renaming or undo then moves a candidate in the tie-break order.
 5. Moving one candidate in a lane never changes what that judge said about the others.
 6. An explanation is true of the lanes as they stand, or as they stood when it was saved.
 7. The chair's work is never lost without warning, and no other file is overwritten.

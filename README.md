@@ -28,19 +28,44 @@ A majority's strength is its margin, among the judges who ranked both candidates
 
 Every use is reported, along with whether it made a difference. A `*` marks anyone whom the rule gave an open place, or saved from a majority against them.
 
+A name can still be corrected once the order is fixed. The report then gives the order by its original names, with each new one beside it, and nobody else can take either name.
+
 ## What's proved
-These hold for any number of judges and candidates:
+These hold for any number of judges and candidates.
+
+**The count**
 - Every comparison involving a candidate comes out as if a judge who abstains on them weren't on the jury.
 - Anyone who beats every rival head to head comes first. A rival is anyone whom some judge has ranked.
-- Every majority is taken, widest margin first and then by the tie rule. One is skipped exactly if those accepted before it form a chain from its loser to its winner.
+- Every majority is taken once, widest margin first and then by the tie rule. One is skipped exactly if those accepted before it form a chain from its loser to its winner.
 - The ranking puts the winner of each accepted majority above its loser, and the winner of each skipped one below. It has every ranked candidate once, and nobody else.
-- No lane has anything in it until the tie-break order is fixed. After that, no edit of the jury reorders or shortens that order, and undo doesn't reopen it.
-- Moving a candidate in a lane changes no other lane, and nothing that this judge said about the others.
-- The ranking that the screens and the report are given is the count of the lanes as they stand.
+
+**The tie rule**
+- A skipped majority is put down to the tie rule exactly if strictly stronger ones wouldn't have closed the circle by themselves.
+- Each place goes to the earliest of those whom the accepted majorities allow in it. All the others who were allowed are recorded as passed over, and nobody else is.
+- The list of uses has each set of equal majorities and each open place, once, in order, and nothing else. A use counts as having made a difference exactly if it filled an open place or is to blame for a skipped majority, and those whom it helped that way are exactly the ones to be marked.
+- Nobody loses out in silence. A skipped majority was overruled by strictly stronger ones, or is in a use that made a difference. Accepted majorities put each candidate above the next, or their place is listed as open.
+
+**Editing**
+- No lane has anything in it until the tie-break order is fixed. From then on it stays fixed, and each candidate keeps their spot, the name that they were fixed with, and their late mark or lack of one. A late candidate can join the end, and undo can take only such a one away again.
+- No name, whether current or fixed, belongs to two candidates. So renaming can't swap them.
+- Moving a candidate in a lane changes no other lane, and nothing that this judge said about the others. Editing the roster changes no judge's ranking, except that removing a judge removes theirs.
+- The groups that a lane is shown and saved as have the same candidates, order and ties as are counted.
+- The ranking that the screens and the report are given is the count of the lanes as they stand, and the report on the Reasoning screen is written from it.
+- Only the two functions that save the jury and the ranking write to any file.
+
+### Where the proofs stop
+- They're about the ranking and the list of uses as data. Putting those into words, and onto the screen or the disk, is only tested.
+- They cover one run. That the fixed order comes back from the jury's file is only tested, and nothing stops someone from editing that file.
+- Names count as the same if they differ only in case, or in how an accent was typed. A look-alike such as `Ada.` is allowed, and shows in the report as a renaming.
+- The code and the claims share the one-line definitions of a vote and a margin, which are tested against the slow model.
+- They say nothing about a call that panics or never ends.
+
+## What's checked at run time
+- That there's a chain of majorities for a circle or an explanation to show. If there were none, the program would panic and not give a false reason.
 
 ## What's only tested
-- Who gets an open place, and that every use of the tie rule is found. These are compared with a slow model, and with trying every tie-break order for five candidates.
-- That each key moves a candidate to the right spot, and that a lane is counted as it's shown.
-- The explanations, the report and the screens. That there's a chain of majorities for an explanation to show is checked at run time.
-- Reading and saving, including a full disk, a signal and two copies running at once.
+- The report, every pair's explanation, the `*` marks and the grid. On drawn juries, their names, scores and verdicts are compared with a slow model's.
+- That some use is said to have made a difference exactly if another tie-break order gives another ranking. This tries every order of five candidates.
+- That each key moves a candidate to the right spot, that a fair name is accepted, and the rest of the screens.
+- Reading and saving, and that a save replaces nothing that it shouldn't. The tests include a full disk, a signal, a power cut and two copies running at once.
 - Size. With 200 candidates and 15 judges, each key took under a tenth of a second.
