@@ -77,3 +77,11 @@ test "drawing lots can give any order" {
 
   expect seen.size == 6
 }
+
+test "spacing and invisible characters don't make a new name" {
+  var jury = Jury.new()
+  jury.add_candidate("Ada Lee")
+  twin = each("Ada  Lee", "Ada\u{a0}Lee", "Ada Lee\u{200b}")
+  expect jury.add_candidate(twin) fails :name_taken
+  expect jury.add_candidate("\u{200b}") fails :blank_name
+}

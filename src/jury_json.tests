@@ -58,3 +58,12 @@ test "a damaged file is read or refused, and never causes a panic" (at: u16, byt
   bytes[at % bytes.size] = byte
   _ = decode(bytes) catch _ { return }
 }
+
+test "a lane that's written by hand may type a name another way" {
+  jury = decode(`
+    {"candidates": ["Ada ", "Zoe\u0308", "Ben "], "is_order_fixed": true,
+     "renamed": [{"from": "Ben ", "to": "Ben Ito"}],
+     "judges": [{"name": "Ito", "ranking": [["Zo\u00eb"], ["Ada "], ["ben  ito"]]}]}
+    `)
+  expect picture_of(jury.lanes[0]) == "B A C"
+}
