@@ -85,3 +85,49 @@ test "spacing and invisible characters don't make a new name" {
   expect jury.add_candidate(twin) fails :name_taken
   expect jury.add_candidate("\u{200b}") fails :blank_name
 }
+
+// Types a name in one of the ways that a reader couldn't tell from the others.
+fn retyped(name: Str, edit rng: random.Rng) -> Text {
+  spaces = [" ", "  ", "\u{a0}", "\u{3000}", " \u{200b} "]
+  unseen = ["", "", "\u{200b}", "\u{200d}", "\u{ad}", "\u{feff}"]
+  var typed: Text = unseen[rng.below(unseen.size)]
+  for char in (if rng.below(2) == 0 { unicode.nfd(name) } else { unicode.upper(name) }).chars {
+    if char == ' ' { typed += spaces[rng.below(spaces.size)] } else { typed.push_char(char) }
+    typed += unseen[rng.below(unseen.size)]
+  }
+
+  typed
+}
+
+type Entry = add_candidate | rename_candidate | add_judge | rename_judge
+
+fn refusal_of(take jury: Jury, entry: Entry, typed: Str) -> Refusal? {
+  var edited = jury
+  match entry {
+    :add_candidate => edited.add_candidate(typed)
+    :rename_candidate => edited.rename_candidate(0, typed)
+    :add_judge => edited.add_judge(typed)
+    :rename_judge => edited.rename_judge(0, typed)
+  } catch refusal {
+    return refusal
+  }
+
+  none
+}
+
+test "however it's typed, a name is refused exactly if it reads as blank or as taken" (
+  seed: u32,
+  entry: Entry,
+) {
+  var jury = trio(), rng = random.new(seed)
+  jury.add_candidate("Zoë Ann Lee")
+  jury.add_judge("Zoë Ann Lee")
+  expect refusal_of(jury, entry, retyped(" ", edit rng)) == :blank_name
+  for name in ["Zoë Ann Lee", " Zoë Ann Lee "] {
+    expect refusal_of(jury, entry, retyped(name, edit rng)) == :name_taken
+  }
+
+  for name in ["Zoe Ann Lee", "Zoë Annlee", "Zoë Ann"] {
+    expect refusal_of(jury, entry, retyped(name, edit rng)) is none
+  }
+}
