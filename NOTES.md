@@ -33,7 +33,8 @@
 - Names can be corrected, and judges added or removed, at any time. In the jury's file, the lists of
   candidates keep the fixed names, `renamed` has the corrections, and the lanes use the new names.
 - A name can't be blank or hold control characters. Two candidates, or two judges, can't have names
-  that differ only in case.
+  that differ only in case, in the width of their spaces or in invisible characters. In the jury's
+  file, such names mean the same person, and a list that has two of them is refused.
 - Undo goes back as far as the start of this run or the fixing of the order, whichever is later. It can
   take back the adding of a late candidate.
 - A third selected candidate replaces the second.

@@ -56,7 +56,7 @@ These hold for any number of judges and candidates.
 ### Where the proofs stop
 - They're about the ranking and the list of uses as data. Putting those into words, and onto the screen or the disk, is only tested.
 - They cover one run. That the fixed order comes back from the jury's file is only tested, and nothing stops someone from editing that file.
-- Names count as the same if they differ only in case, or in how an accent was typed. A look-alike such as `Ada.` is allowed, and shows in the report as a renaming.
+- Names count as the same if they differ only in case, in the width of their spaces, in invisible characters or in how an accent was typed. That comparison is only tested. A look-alike such as `Ada.` is allowed, and shows in the report as a renaming.
 - The code and the claims share the one-line definitions of a vote and a margin, which are tested against the slow model.
 - They say nothing about a call that panics or never ends.
 

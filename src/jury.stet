@@ -66,9 +66,9 @@ pub spec fn keeps_order(before: Jury, after: Jury) -> Bool {
 }
 
 spec fn can_tell_apart(a: Candidate, b: Candidate) -> Bool {
-  unicode.name_key(a.name) != unicode.name_key(b.name)
-    and unicode.name_key(a.name) != unicode.name_key(b.fixed_name)
-    and unicode.name_key(a.fixed_name) != unicode.name_key(b.fixed_name)
+  name_key(a.name) != name_key(b.name)
+    and name_key(a.name) != name_key(b.fixed_name)
+    and name_key(a.fixed_name) != name_key(b.fixed_name)
 }
 
 pub table Refusal  | message: Str {
@@ -130,7 +130,7 @@ pub fn Jury.draw_lots(edit self, edit rng: random.Rng) {
   if @is_order_fixed { fail Refusal.order_fixed }
 
   // Names that all differ still do in any order.
-  prove @candidates.all_distinct(entry => unicode.name_key(entry.name))
+  prove @candidates.all_distinct(entry => name_key(entry.name))
   rng.shuffle(edit @candidates)
 }
 
@@ -176,18 +176,29 @@ pub fn Jury.arrange(edit self, judge: Size, candidate: Size, move: Move) {
 // Taking over someone's fixed name would move that name to another spot in the tie-break order.
 fn checked_candidate_name(typed: Str, others: [Candidate]) -> Text {
   name = checked_name(typed, others.map(other => other.name))
-  key = unicode.name_key(name)
-  if others.any(other => unicode.name_key(other.fixed_name) == key) { fail Refusal.name_reserved }
+  key = name_key(name)
+  if others.any(other => name_key(other.fixed_name) == key) { fail Refusal.name_reserved }
   name
 }
 
 // Returns the name as it's stored, if a reader could tell it from all of the others.
 fn checked_name(typed: Str, others: [Text]) -> Text {
   name = unicode.trim(typed)
-  if name.is_empty() { fail Refusal.blank_name }
   if name.chars.any(char => char.is_unsafe_to_print()) { fail Refusal.unprintable_name }
 
-  key = unicode.name_key(name)
-  if others.any(other => unicode.name_key(other) == key) { fail Refusal.name_taken }
+  key = name_key(name)
+  if key.is_empty() { fail Refusal.blank_name }
+  if others.any(other => name_key(other) == key) { fail Refusal.name_taken }
   name
+}
+
+// Two names have one key if they differ only in case, in the width of their spaces, in invisible
+// characters or in how an accent was typed.
+pub fn name_key(name: Str) -> Text {
+  var visible = ""
+  for char in name.chars {
+    if not unicode.is_default_ignorable(char) { visible.push_char(char) }
+  }
+
+  unicode.name_key(unicode.words(visible).join(" "))
 }

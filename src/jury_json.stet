@@ -1,6 +1,6 @@
 // A jury as it's saved. The file uses names, so that a person can read it and prepare it by hand.
 import json { Json }
-import ./jury { Jury, Refusal }
+import ./jury { Jury, Refusal, name_key }
 import ./lane { Move }
 
 data Saved {
@@ -59,30 +59,33 @@ pub fn decode(bytes: [u8]) -> Jury {
 
   for renaming in saved.renamed { rename(edit jury, renaming) }
 
+  keys = jury.candidates.map(entry => name_key(entry.name))
   for judge, lane in saved.judges {
     jury.add_judge(lane.name) catch e { fail refused(lane.name, e) }
     for group in lane.ranking {
       for at, name in group {
-        enter(edit jury, judge, name, if at == 0 { :to_bottom } else { :tie })
+        enter(edit jury, keys, judge, name, if at == 0 { :to_bottom } else { :tie })
       }
     }
 
-    for name in lane.abstains_on { enter(edit jury, judge, name, :abstain) }
+    for name in lane.abstains_on { enter(edit jury, keys, judge, name, :abstain) }
   }
 
   jury
 }
 
 fn rename(edit jury: Jury, renaming: Renaming) {
-  candidate = jury.candidates.find_where(entry => entry.fixed_name == renaming.from)
+  key = name_key(renaming.from)
+  candidate = jury.candidates.find_where(entry => name_key(entry.fixed_name) == key)
     else fail Invalid { reason: "{json.quote(renaming.from)} is renamed, but isn't a candidate" }
 
   jury.rename_candidate(candidate, renaming.to) catch e { fail refused(renaming.to, e) }
 }
 
-fn enter(edit jury: Jury, judge: Size, name: Str, move: Move) {
+// `keys` has the key of each candidate's name.
+fn enter(edit jury: Jury, keys: [Text], judge: Size, name: Str, move: Move) {
   judge_name = jury.lanes[judge].judge
-  candidate = jury.candidates.find_where(entry => entry.name == name) else fail Invalid {
+  candidate = keys.find(name_key(name)) else fail Invalid {
     reason: "the lane of {judge_name} has {json.quote(name)}, who isn't a candidate",
   }
 
