@@ -63,3 +63,10 @@ test "every screen can be drawn at any size" (columns: u8, rows: u8) {
   var chair = Chair.new(jury_of("A B C, B C A/D, CA B, H G F E", 8), (Int(columns), Int(rows)))
   for keys in ["1", "a", "\x1b", "2jl", "3\rj\r", "4jl", "5n"] { _ = chair.press(keys) }
 }
+
+test "undo can't swap two late candidates once the tie rule has chosen between them" {
+  var chair = Chair.new(jury_of("/A", 1))
+  expect chair.press("1aYan\rZed\r\r2k\r=").contains("1* Yan")
+  _ = chair.press("uuuu1aZed\rYan\r")
+  expect chair.app.jury().candidate_names() == ["Ada", "Yan", "Zed"]
+}
