@@ -1,6 +1,7 @@
 // A jury that's being edited, with its ranking and the versions that undo goes back to.
 import ./jury { Jury, Refusal, keeps_order }
 import ./ranking { Ranking, rank }
+import ./tally { is_in_running }
 
 // The interface copies its state at every key, so the large parts are shared.
 pub type Worksheet {
@@ -18,8 +19,24 @@ pub type Worksheet {
   claim every earlier in @past { keeps_order(earlier.value, @jury.value) }
   claim every i in 0..@past.size, j in 0..i { keeps_order(@past[j].value, @past[i].value) }
 
-  // Whatever action it's given, a fixed order stays fixed and as it was.
+  // With each action that the screens pass, a fixed order stays fixed and as it was.
   claim every method except [undo] { keeps_order((old @jury).value, @jury.value) }
+
+  // Whoever has been ranked is out of undo's reach, and stays so even if that ranking is undone.
+  claim ranks_only_first(@jury.value, @settled_count())
+  claim every earlier in @past { ranks_only_first(earlier.value, @settled_count()) }
+  claim every method {
+    if old @jury.is_order_fixed { @settled_count() >= (old self).settled_count() }
+  }
+
+// Returns how many candidates would be left if all that can be undone were.
+spec fn Worksheet.settled_count(self) -> Size {
+  if @past.size == 0 { @jury.candidates.size } else { @past[0].candidates.size }
+}
+
+spec fn ranks_only_first(jury: Jury, count: Size) -> Bool {
+  every candidate in count..jury.candidates.size { not is_in_running(jury.lanes, candidate) }
+}
 
 pub fn Worksheet.new(take jury: Jury) -> Worksheet {
   ranking = rank(jury.lanes, jury.candidates.size)
