@@ -35,8 +35,8 @@
 - A name can't be blank or hold control characters. Two candidates, or two judges, can't have names
   that differ only in case, in the width of their spaces or in invisible characters. In the jury's
   file, such names mean the same person, and a list that has two of them is refused.
-- Undo goes back as far as the start of this run or the fixing of the order, whichever is later. It can
-  take back the adding of a late candidate.
+- Undo goes back as far as the start of this run or the fixing of the order, whichever is later. It
+  can take back the adding of a late candidate, but stops there if a judge has ever ranked them.
 - A third selected candidate replaces the second.
 - The jury's file is saved a fifth of a second after a change, and on leaving. A failure stays on
   the screen, and the save is tried again. If it still fails on leaving, the jury is printed.

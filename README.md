@@ -46,7 +46,7 @@ These hold for any number of judges and candidates.
 - Nobody loses out in silence. A skipped majority was overruled by strictly stronger ones, or is in a use that made a difference. Accepted majorities put each candidate above the next, or their place is listed as open.
 
 **Editing**
-- No lane has anything in it until the tie-break order is fixed. From then on it stays fixed, and each candidate keeps their spot, the name that they were fixed with, and their late mark or lack of one. A late candidate can join the end, and undo can take only such a one away again.
+- No lane has anything in it until the tie-break order is fixed. From then on it stays fixed, and each candidate keeps their spot, the name that they were fixed with, and their late mark or lack of one. A late candidate can join the end. Undo can take only such a one away again, and never once a judge has ranked them, even if that ranking is undone first.
 - No name, whether current or fixed, belongs to two candidates. So renaming can't swap them.
 - Moving a candidate in a lane changes no other lane, and nothing that this judge said about the others. Editing the roster changes no judge's ranking, except that removing a judge removes theirs.
 - The groups that a lane is shown and saved as have the same candidates, order and ties as are counted.

@@ -67,6 +67,8 @@ test "every screen can be drawn at any size" (columns: u8, rows: u8) {
 test "undo can't swap two late candidates once the tie rule has chosen between them" {
   var chair = Chair.new(jury_of("/A", 1))
   expect chair.press("1aYan\rZed\r\r2k\r=").contains("1* Yan")
-  _ = chair.press("uuuu1aZed\rYan\r")
+
+  // Ctrl-U clears a name that was refused.
+  _ = chair.press("uuuu1aZed\r\x15Yan\r")
   expect chair.app.jury().candidate_names() == ["Ada", "Yan", "Zed"]
 }

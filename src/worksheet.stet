@@ -51,6 +51,11 @@ pub fn Worksheet.change(edit self, action: fn(edit Jury) fails Refusal) {
   if next == @jury.value { return }
 
   if next.is_order_fixed == @jury.is_order_fixed { @past.push(@jury) } else { @past.clear() }
+
+  // Otherwise late candidates could be added again in another order, once their result was known.
+  needed = count_to_last_ranked(next)
+  @past.retain(earlier => earlier.candidates.size >= needed)
+
   @ranking = Frozen.of(rank(next.lanes, next.candidates.size))
   @jury = Frozen.of(next)
 }
@@ -65,4 +70,15 @@ pub fn Worksheet.undo(edit self) -> Bool {
   @jury = @past.pop() else return false
   @ranking = Frozen.of(rank(@jury.lanes, @jury.candidates.size))
   true
+}
+
+fn count_to_last_ranked(jury: Jury) -> Size {
+  claim result <= jury.candidates.size and ranks_only_first(jury, result)
+  claim result == 0 or is_in_running(jury.lanes, result - 1)
+
+  for candidate in reverse 0..jury.candidates.size {
+    if is_in_running(jury.lanes, candidate) { return candidate + 1 }
+  }
+
+  0
 }

@@ -27,3 +27,14 @@ test "a change that's refused or does nothing leaves nothing to undo" {
   sheet.change(jury => jury.arrange(0, 0, :up))
   expect not sheet.undo()
 }
+
+test "undo takes a late candidate away only if they have never been ranked" {
+  var sheet = started()
+  for name in ["Yan", "Zed"] { sheet.change(jury => jury.add_candidate(name)) }
+  sheet.change(jury => jury.arrange(0, 3, :abstain))
+  sheet.change(jury => jury.arrange(0, 2, :to_bottom))
+
+  for _ in 0..3 { expect sheet.undo() }
+  expect not sheet.undo()
+  expect sheet.jury.candidate_names() == ["Ada", "Ben", "Yan"] and sheet.ranking.places.is_empty()
+}
