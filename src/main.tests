@@ -221,3 +221,14 @@ test "a ranking that can't be saved says so, and leaves the old one" with scenar
     expect read_file("ranking.txt") == before
   })
 }
+
+test "a ranking doesn't replace minutes that begin with the same words" with scenarios {
+  on_a_machine(() => {
+    minutes = "THE JURY'S RANKING WAS DISPUTED\nPresent: Ito, Roth\n"
+    write_file("ranking.txt", minutes)
+    program = start()
+    program.type_text(setup_keys + "\r\rs")
+    expect quit(program) == 0
+    expect read_file("ranking.txt") == minutes
+  })
+}
