@@ -41,7 +41,7 @@
 - The jury's file is saved a fifth of a second after a change, and on leaving. A failure stays on
   the screen, and the save is tried again. If it still fails on leaving, the jury is printed.
 - A jury's file that's invalid, or that something else has changed meanwhile, is never overwritten.
-- The ranking's file is only replaced if it's empty or holds a ranking. On leaving, the program
-  warns if that ranking no longer matches the jury.
+- The ranking's file is only replaced if it's empty or holds a ranking, with all of its sections. On
+  leaving, the program warns if that ranking no longer matches the jury.
 - The exit code is 0 after `q`, 130 after Ctrl-C, 2 for a wrong command line, and 1 if the jury
   couldn't be read or saved or there's no terminal.

@@ -7,7 +7,7 @@ pub data HoldsSomethingElse {}
 // Replaces an earlier ranking, but nothing else, in case the wrong file was named.
 pub fn save(path: Path, text: Str) {
   io.update(path, existing => {
-    if existing is some(bytes) and not bytes.is_empty() and not is_ranking(bytes) {
+    if existing is some(bytes) and not bytes.is_empty() and not report.is_report(bytes) {
       fail HoldsSomethingElse {}
     }
 
@@ -18,7 +18,5 @@ pub fn save(path: Path, text: Str) {
 // Returns the ranking that was saved before, if there is one.
 pub fn read(path: Path) -> List<u8>? {
   bytes = io.read(path) catch io.Error { reason: :missing, .. } { return none }
-  if is_ranking(bytes) { bytes } else { none }
+  if report.is_report(bytes) { bytes } else { none }
 }
-
-fn is_ranking(bytes: [u8]) -> Bool { bytes.starts_with(report.heading) }

@@ -8,7 +8,6 @@ import ./tally
 import ./tie_rule { Use }
 import ./wording
 
-pub const heading = "THE JURY'S RANKING"
 const page_columns = 80
 
 const method = "Every pair of candidates is compared, by the judges who ranked both. The "
@@ -19,27 +18,47 @@ const tie_rule_text = "Of majorities with equal margins, the one whose winner is
   + "tie-break order is taken first, and for one winner, the one whose loser is later in it. If the "
   + "accepted majorities allow several candidates in a place, the earliest in that order gets it."
 
+table Topic    | title: Str {
+  order        | "THE JURY'S RANKING"
+  circles      | "CIRCLES"
+  tie_rule     | "THE TIE RULE"
+  neighbors    | "WHY EACH IS ABOVE THE NEXT"
+  head_to_head | "HEAD TO HEAD"
+  lanes        | "THE JUDGES' LANES"
+}
+
 pub data Section { title: Text, lines: List<Text> }
 
 pub fn sections(jury: Jury, ranking: Ranking) -> List<Section> {
-  [
-    Section { title: heading, lines: order_lines(jury, ranking) + [""] + summary(jury, ranking) },
-    Section { title: "CIRCLES", lines: circle_lines(jury, ranking) },
-    Section { title: "THE TIE RULE", lines: tie_rule_lines(jury, ranking) },
-    Section { title: "WHY EACH IS ABOVE THE NEXT", lines: neighbor_lines(jury, ranking) },
-    Section { title: "HEAD TO HEAD", lines: head_to_head_lines(jury, ranking) },
-    Section { title: "THE JUDGES' LANES", lines: lane_lines(jury) },
-  ]
+  Topic.all.map(topic => Section { title: topic.title, lines: lines_on(topic, jury, ranking) })
+}
+
+fn lines_on(topic: Topic, jury: Jury, ranking: Ranking) -> List<Text> {
+  match topic {
+    :order => order_lines(jury, ranking) + [""] + summary(jury, ranking)
+    :circles => circle_lines(jury, ranking)
+    :tie_rule => tie_rule_lines(jury, ranking)
+    :neighbors => neighbor_lines(jury, ranking)
+    :head_to_head => head_to_head_lines(jury, ranking)
+    :lanes => lane_lines(jury)
+  }
 }
 
 pub fn as_text(jury: Jury, ranking: Ranking) -> Text {
   pages = sections(jury, ranking).map(section => {
-    underline = "=".repeat(section.title.size)
-    ([section.title, underline] + section.lines.map(line => wrapped(line))).join("\n")
+    ([underlined(section.title)] + section.lines.map(line => wrapped(line))).join("\n")
   })
 
   pages.join("\n\n") + "\n"
 }
+
+// Another document may well begin with the same title, so this looks for every section.
+pub fn is_report(bytes: [u8]) -> Bool {
+  bytes.starts_with(underlined(Topic.order.title))
+    and Topic.all.all(topic => bytes.contains(underlined(topic.title)))
+}
+
+fn underlined(title: Str) -> Text { "{title}\n{"=".repeat(title.size)}" }
 
 // Breaks a line between words, and keeps its indentation.
 fn wrapped(line: Str) -> Text {
