@@ -191,6 +191,16 @@ test "leaving with a saved ranking that's out of date gives a warning" with scen
   })
 }
 
+test "that warning is given even if the jury can't be saved" with scenarios {
+  on_a_machine(() => {
+    program = start()
+    press(program, setup_keys + "\r\rs", "is saved")
+    main_host().edit_disk(disk => disk.free_bytes = 0)
+    program.type_text("K")
+    expect quit(program) == 1 and said(program).contains("doesn't match the jury")
+  })
+}
+
 test "a ranking never replaces another kind of file, such as the jury's own" with scenarios {
   on_a_machine(() => {
     write_file("notes.txt", "shopping list")
