@@ -201,6 +201,25 @@ test "that warning is given even if the jury can't be saved" with scenarios {
   })
 }
 
+test "however the program ends, it warns exactly if the ranking is out of date" with scenarios {
+  on_a_machine(() => {
+    program = start()
+    press(program, setup_keys + "\r\rs", "is saved")
+    if each(false, true) { main_host().edit_disk(disk => disk.free_bytes = 0) }
+
+    is_stale = each(false, true)
+    if is_stale { press(program, "K", " 1  Ben") }
+    if each(some("q"), some("\x03"), none) is some(key) {
+      program.type_text(key)
+    } else {
+      program.signal(:term)
+    }
+
+    expect program.wait_for_exit(10s) is not none
+    expect said(program).contains("doesn't match the jury") == is_stale
+  })
+}
+
 test "a ranking never replaces another kind of file, such as the jury's own" with scenarios {
   on_a_machine(() => {
     write_file("notes.txt", "shopping list")
