@@ -100,7 +100,7 @@ fn main() -> u8 {
   }
 
   var state = State { app: App.new(file.jury.value), file }
-  exit_code: u8 = match run_on_screen(edit state, options) {
+  var exit_code: u8 = match run_on_screen(edit state, options) {
     :quit => 0
     :interrupted => 130  // as a shell reports Ctrl-C
   } catch e {
@@ -111,7 +111,8 @@ fn main() -> u8 {
   if state.needs_saving() { state.save() }
   if state.app.save_problem is some(problem) {
     Console.print(jury_json.encode(state.app.jury()))
-    return io.report(1, "jury: not saved, so it's printed above: {system.unquoted_line(problem)}")
+    exit_code =
+      io.report(1, "jury: not saved, so it's printed above: {system.unquoted_line(problem)}")
   }
 
   warn_if_out_of_date(state.app, options.ranking)
