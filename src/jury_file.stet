@@ -1,8 +1,8 @@
 // The file that keeps the chair's work between runs.
 import file_changes { Snapshot }
-import io
 import ./jury { Jury }
 import ./jury_json
+import ./plain_file
 
 pub type JuryFile {
   path: Path,
@@ -24,7 +24,7 @@ pub fn JuryFile.save(edit self, jury: Frozen<Jury>) {
   @snapshot.replace_if_unchanged(@path, bytes) catch failure {
     // A save can fail after it has replaced the file. The next one mustn't take that for someone
     // else's change.
-    current = io.read(@path) catch _ { fail failure }
+    current = plain_file.read(@path) catch _ { fail failure }
     if current == bytes { @snapshot.bytes = bytes }
     fail failure
   }

@@ -1,5 +1,6 @@
 // The file that the final ranking is saved in.
 import io
+import ./plain_file
 import ./report
 
 pub data HoldsSomethingElse {}
@@ -17,6 +18,6 @@ pub fn save(path: Path, text: Str) {
 
 // Returns the ranking that was saved before, if there is one.
 pub fn read(path: Path) -> List<u8>? {
-  bytes = io.read(path) catch io.Error { reason: :missing, .. } { return none }
+  bytes = try plain_file.read(path)
   if report.is_report(bytes) { bytes } else { none }
 }
