@@ -9,6 +9,8 @@ pub type JuryFile {
   // What the file held when it was last read or written here, as bytes and as a jury.
   snapshot: Snapshot,
   pub readonly jury: Frozen<Jury>,
+  // What the last save was writing, if it failed.
+  attempted: List<u8>? = none,
 }
 
 // A file that's missing holds an empty jury, and is created at the first change.
@@ -20,15 +22,15 @@ pub fn JuryFile.open(path: Path) -> JuryFile {
 
 // Fails with `changed`, and leaves the file alone, if something else has written to it meanwhile.
 pub fn JuryFile.save(edit self, jury: Frozen<Jury>) {
-  bytes = jury_json.encode(jury.value).into_bytes()
-  @snapshot.replace_if_unchanged(@path, bytes) catch failure {
-    // A save can fail after it has replaced the file. The next one mustn't take that for someone
-    // else's change.
-    current = plain_file.read(@path) catch _ { fail failure }
-    if current == bytes { @snapshot.bytes = bytes }
-    fail failure
+  // A save can fail after it has replaced the file, and that mustn't pass for someone else's
+  // change.
+  if @attempted is not none and plain_file.read(@path) == @attempted {
+    @snapshot.bytes = @attempted
   }
 
-  @snapshot.bytes = bytes
+  bytes = jury_json.encode(jury.value).into_bytes()
+  @attempted = bytes
+  @snapshot.replace_if_unchanged(@path, bytes)
+  @snapshot.bytes = @attempted.take()
   @jury = jury
 }
