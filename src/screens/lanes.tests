@@ -51,3 +51,12 @@ test "the lanes scroll sideways to the judge with the cursor" {
   screen = chair.press("llllll")
   expect screen.contains("‹ Judge 5") and screen.contains("Judge 7")
 }
+
+test "long names that begin alike can be told apart in a lane" {
+  var jury = jury_of("A B,,,,,,,,", 2)
+  jury.rename_candidate(0, "Alexandra Petrova")
+  jury.rename_candidate(1, "Alexandra Petrenko")
+  var chair = Chair.new(jury, (each(80, 160), 24))
+  screen = chair.press("")
+  expect screen.contains("1  Alexandra Petrova") and screen.contains("2  Alexandra Petrenko")
+}
