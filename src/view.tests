@@ -72,3 +72,19 @@ test "undo can't swap two late candidates once the tie rule has chosen between t
   _ = chair.press("uuuu1aZed\r\x15Yan\r")
   expect chair.app.jury().candidate_names() == ["Ada", "Yan", "Zed"]
 }
+
+type NameSize = Size where it <= 22
+
+test "a name of ordinary length is shown whole on every screen" (
+  size: NameSize,
+  judge_size: NameSize,
+  spare_columns: u8,
+) {
+  var jury = jury_of("A B C" + ",".repeat(20), 3)
+  (name, judge) = ("Z{"z".repeat(size)}y", "Q{"q".repeat(judge_size)}y")
+  jury.rename_candidate(1, name)
+  jury.rename_judge(0, judge)
+  var chair = Chair.new(jury, (80 + Int(spare_columns), 24))
+  for key in ["1", "2", "3", "4", "5"] { expect chair.press(key).contains(name) }
+  for key in ["1", "2"] { expect chair.press(key).contains(judge) }
+}
