@@ -45,3 +45,4 @@
   leaving, the program warns if that ranking no longer matches the jury.
 - The exit code is 0 after `q`, 130 after Ctrl-C, 2 for a wrong command line, and 1 if the jury
   couldn't be read or saved or there's no terminal.
+- The lanes widen to fit the longest name, so fewer of them may be on the screen at once.

@@ -2,11 +2,16 @@
 import extra/term_ui as ui
 import extra/tui { Style }
 import /src/app { App, stepped }
+import /src/jury { Jury }
 import /src/lane { Lane, Move }
 import /src/tie_rule
 import ./widgets { Row }
 
 const min_lane_columns = 19
+
+// What a lane needs beside a name, for its borders and a number, or its borders and arrows.
+const candidate_margin = 7
+const judge_margin = 8
 
 pub fn show(edit app: App) {
   if not app.jury().is_order_fixed or app.jury().lanes.is_empty() {
@@ -19,7 +24,7 @@ pub fn show(edit app: App) {
 
   ui.with_size((columns, _) => ui.row(() => {
     judge_count = app.jury().lanes.size
-    room = max(columns / min_lane_columns - 1, 1)
+    room = max(columns / lane_columns(app.jury()) - 1, 1)
     (first, end) = widgets.window(app.judge, judge_count, room)
     for judge in first..end {
       left = if judge == first and first > 0 { "‹ " } else { "" }
@@ -39,6 +44,12 @@ pub fn show(edit app: App) {
     ("Del", "unplace"),
   ])
   handle_keys(edit app)
+}
+
+fn lane_columns(jury: Jury) -> Int {
+  for_candidates = widgets.widest(jury.candidate_names()) + candidate_margin
+  for_judges = widgets.widest(jury.judge_names()) + judge_margin
+  max(min_lane_columns, max(for_candidates, for_judges))
 }
 
 // Tied candidates share a number, and a bracket joins them.

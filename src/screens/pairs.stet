@@ -5,7 +5,7 @@ import /src/app { App, stepped }
 import /src/tally
 import ./widgets
 
-const name_columns = 18
+const min_name_columns = 18
 const min_cell_columns = 7
 
 pub fn show(edit app: App) {
@@ -34,6 +34,8 @@ pub fn show(edit app: App) {
 fn draw_grid(edit frame: Frame, app: App, shown: [Size]) {
   cursor_row = shown.find(app.candidate) else panic("the grid shows every candidate")
   (top, bottom) = widgets.window(cursor_row, shown.size, Size(max(frame.rows - 1, 0)))
+  widest_name = widgets.widest(app.jury().candidate_names())
+  name_columns = max(min(widest_name + 1, frame.columns / 2), min_name_columns)
   grid_columns = frame.columns - name_columns
   cell_columns = (grid_columns / shown.size).clamp(min_cell_columns, name_columns)
   room = Size(max(grid_columns / cell_columns, 1))

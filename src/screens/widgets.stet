@@ -58,6 +58,8 @@ pub fn window(cursor: Size, count: Size, room: Size) -> (Size, Size) {
   (first, min(first + room, count))
 }
 
+pub fn widest(names: [Text]) -> Int { names.map(name => tui.display_width(name)).max() else 0 }
+
 pub fn padded(text: Str, columns: Size) -> Text {
   "{text}{" ".repeat(max(columns - tui.display_width(text), 0))}"
 }
