@@ -60,3 +60,8 @@ test "long names that begin alike can be told apart in a lane" {
   screen = chair.press("")
   expect screen.contains("1  Alexandra Petrova") and screen.contains("2  Alexandra Petrenko")
 }
+
+test "undo takes back the last move that did something" {
+  expect lanes_after("A B C", "jjj\r\ru") == "A B C"
+  expect lanes_after("", "\r\x7fu") == ""
+}
