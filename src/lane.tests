@@ -55,3 +55,14 @@ test "the groups on show are what's counted" (moves: List<(Entrant, Move)>) {
     }
   }
 }
+
+test "a move changes the lane only if that shows" (moves: List<(Entrant, Move)>) {
+  var lane = Lane.new("Judge")
+  for (candidate, move) in moves {
+    before = copy lane
+    lane.apply(candidate, move)
+    looks_the_same = lane.groups() == before.groups()
+      and lane.candidates_with(:abstained, 5) == before.candidates_with(:abstained, 5)
+    expect (lane == before) == looks_the_same
+  }
+}
