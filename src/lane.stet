@@ -73,7 +73,9 @@ pub fn Lane.apply(edit self, candidate: Size, move: Move) {
   above = levels.filter(level => own is none or own is some(mine) and level < mine).max()
   below = levels.filter(level => own is some(mine) and level > mine).min()
   match move {
-    :to_bottom => @insert(candidate, if levels.max() is some(last) { last + 1 } else { 0 })
+    :to_bottom => if own is none or is_tied or below is not none {
+      @insert(candidate, if levels.max() is some(last) { last + 1 } else { 0 })
+    }
     :up => if own is some(mine) {
       if is_tied {
         @insert(candidate, mine)
@@ -90,7 +92,7 @@ pub fn Lane.apply(edit self, candidate: Size, move: Move) {
     }
     :tie => if above is some(level) { @set(candidate, :ranked(level)) }
     :abstain => @set(candidate, :abstained)
-    :unplace => @set(candidate, :unplaced)
+    :unplace => if @standing(candidate) is not :unplaced { @set(candidate, :unplaced) }
   }
 }
 
