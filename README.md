@@ -48,7 +48,8 @@ These hold for any number of judges and candidates.
 **Editing**
 - No lane has anything in it until the tie-break order is fixed. From then on it stays fixed, and each candidate keeps their spot, the name that they were fixed with, and their late mark or lack of one. A late candidate can join the end. Undo can take only such a one away again, and never once a judge has ranked them, even if that ranking is undone first.
 - No name, whether current or fixed, belongs to two candidates. So renaming can't swap them.
-- Moving a candidate in a lane changes no other lane, and nothing that this judge said about the others. Editing the roster changes no judge's ranking, except that removing a judge removes theirs.
+- Moving a candidate in a lane changes no other lane, and nothing that this judge said about the others. Someone who isn't ranked in it, such as the judge's own student, only becomes so by being ranked last or tied, and never by a move up or down.
+- Editing the roster changes no judge's ranking, except that removing a judge removes theirs. A new judge's lane is empty.
 - The groups that a lane is shown and saved as have the same candidates, order and ties as are counted.
 - The ranking that the screens and the report are given is the count of the lanes as they stand, and the report on the Reasoning screen is written from it.
 - Only the two functions that save the jury and the ranking write to any file.

@@ -142,10 +142,17 @@ pub fn Jury.fix_order(edit self) {
 }
 
 pub fn Jury.add_judge(edit self, typed: Str) {
+  // A new judge hasn't said anything yet.
+  claim every lane in @lanes[old @lanes.size..] { lane.standings.is_empty() }
+
   @lanes.push(Lane.new(checked_name(typed, @judge_names())))
 }
 
 pub fn Jury.rename_judge(edit self, judge: Size, typed: Str) {
+  // No other lane gets a new name.
+  claim @lanes.size == old @lanes.size
+  claim every at, lane in @lanes { at == judge or lane == (old @lanes)[at] }
+
   var others = @judge_names()
   others.remove(judge)
   @lanes[judge].judge = checked_name(typed, others)

@@ -67,6 +67,11 @@ pub fn Lane.apply(edit self, candidate: Size, move: Move) {
   claim agree_except_on(self, old self, candidate)
   claim if move is :abstain { @standing(candidate) is :abstained }
 
+  // A judge's own student isn't ranked by accident.
+  claim if move is not :to_bottom | :tie and not (old self).is_ranked(candidate) {
+    not @is_ranked(candidate)
+  }
+
   levels = @levels()
   own: Int? = if @standing(candidate) is :ranked(level) { level } else { none }
   is_tied = levels.count(level => own == level) > 1

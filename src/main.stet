@@ -74,6 +74,9 @@ fn warn_if_out_of_date(app: App, file: cli.File) {
 
 // Takes over the terminal, runs the view until it ends, and then puts the terminal back.
 fn run_on_screen(edit state: State, options: Options) -> ui.Ending {
+  // A key that started afresh would get round the claims that a fixed order is kept.
+  claim App.new never called
+
   (ending, received) = terminal.full_screen(time_to_stop, screen => with ScreenIo = screen.io() {
     ui.run(edit state, screen_options, (edit draft, edit provider) => with ui.View = edit provider {
       view.show(edit draft.app)
