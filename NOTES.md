@@ -13,6 +13,18 @@
 - **May a name be corrected once the tie-break order is fixed?** We say yes, but the order keeps the
   name that it was fixed with, the report gives both, and no other candidate may take either. So if
   two candidates' lanes were entered under each other's names, the lanes have to be rearranged.
+- **Should everyone who owes their place to the tie rule be marked?** We mark only those whom it
+  helped directly. With the lanes B D C, D B C and C A D, the tie-break order A B C D puts B first
+  and marks only C, though A B D C would put A first. The use itself is reported. The alternative is
+  to warn that unmarked places may depend on the rule too.
+- **May someone win who was never compared with anyone?** They can, by the tie rule and with its
+  mark, if their only judge ranked nobody else. The alternative is to give them no place.
+- **Must the order be safe from a chair who cheats?** We only guard the program's keys. If the jury's
+  file is reordered by hand, the report still calls the order fixed beforehand. A renaming to a
+  look-alike, as with a Cyrillic letter, is allowed and reported. The alternative is to give the
+  judges a copy of the order when it's fixed.
+- **May `s` replace another jury's ranking, or one with notes added to it?** It does, without asking.
+  The alternative is to ask first, unless this run wrote what's there.
 
 ## What must always hold
 1. A judge who abstains on a candidate affects no comparison involving that candidate.
@@ -20,7 +32,8 @@
 3. A majority is only overruled if it would close a circle of accepted majorities that are at least
    as strong. The ranking follows every other majority, and has each ranked candidate once.
 4. The tie rule is fixed before any lane is filled in, and every use of it is reported.
-   No edit, renaming or undo then moves a candidate in the tie-break order.
+   No edit, renaming or undo then moves a candidate in the tie-break order, and nobody leaves it
+   once a judge has ranked them.
 5. Moving one candidate in a lane never changes what that judge said about the others.
 6. An explanation is true of the lanes as they stand, or as they stood when it was saved.
 7. The chair's work is never lost without warning, and no other file is overwritten.

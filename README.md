@@ -26,7 +26,7 @@ A majority's strength is its margin, among the judges who ranked both candidates
 - Of majorities with equal margins, the one whose winner is earlier in that order is taken first. For one winner, it's the one whose loser is later.
 - If the accepted majorities allow several candidates in a place, the earliest gets it.
 
-Every use is reported, along with whether it made a difference. A `*` marks anyone whom the rule gave an open place, or saved from a majority against them.
+Every use is reported, along with whether it made a difference. A `*` marks anyone whom the rule gave an open place, or saved from a majority against them. That can move others too, so a place with no `*`, even the first, may depend on a use that made a difference.
 
 A name can still be corrected once the order is fixed. The report then gives the order by its original names, with each new one beside it, and nobody else can take either name.
 
@@ -58,7 +58,7 @@ These hold for any number of judges and candidates.
 - They're about the ranking and the list of uses as data. Putting those into words, and onto the screen or the disk, is only tested.
 - They cover one run. That the fixed order comes back from the jury's file is only tested, and nothing stops someone from editing that file.
 - Names count as the same if they differ only in case, in the width of their spaces, in invisible characters or in how an accent was typed. That comparison is only tested. A look-alike such as `Ada.` is allowed, and shows in the report as a renaming.
-- The code and the claims share the one-line definitions of a vote and a margin, which are tested against the slow model.
+- The code and the claims share the one-line definitions of a vote, a margin and being ranked, which are tested against the slow model.
 - They say nothing about a call that panics or never ends.
 
 ## What's checked at run time
@@ -67,6 +67,6 @@ These hold for any number of judges and candidates.
 ## What's only tested
 - The report, every pair's explanation, the `*` marks and the grid. On drawn juries, their names, scores and verdicts are compared with a slow model's.
 - That some use is said to have made a difference exactly if another tie-break order gives another ranking. This tries every order of five candidates.
-- That each key moves a candidate to the right spot, that a fair name is accepted, and the rest of the screens.
-- Reading and saving, and that a save replaces nothing that it shouldn't. The tests include a full disk, a signal, a power cut and two copies running at once.
+- That each key moves a candidate to the right spot, that undo takes back the last change, that a fair name is accepted, and the rest of the screens.
+- Reading and saving, and that a save replaces nothing that it shouldn't. The tests include a full disk, one that drops out during a save, a pipe in place of a file, a signal, a power cut and two copies running at once.
 - Size. With 200 candidates and 15 judges, each key took under a tenth of a second.
