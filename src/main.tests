@@ -261,3 +261,102 @@ test "a ranking doesn't replace minutes that begin with the same words" with sce
     expect read_file("ranking.txt") == minutes
   })
 }
+
+const sample_jury: [u8] = embed "../examples/piano.json"
+const note = "Confirmed by the dean.\n"
+const question = "ranking.txt holds a different ranking, or has been edited. Replace it?"
+const saved_notice = "The final ranking is saved in ranking.txt."
+
+// Types the keys, and returns the screen once all that they lead to has happened.
+fn after(program: HostProcess, keys: Str) -> Text {
+  program.type_text(keys)
+  _ = tasks.sleep(1s)
+  screen(program)
+}
+
+fn ranking_on_disk() -> Text {
+  read_file("ranking.txt") else panic("there's no ranking's file")
+}
+
+// Adds to the end of the ranking's file, and returns all that it then holds.
+fn add_note(text: Str) -> Text {
+  write_file("ranking.txt", ranking_on_disk() + text)
+  ranking_on_disk()
+}
+
+fn start_with_sample_saved() -> HostProcess {
+  write_file("jury.json", sample_jury)
+  program = start()
+  expect after(program, "s").contains(saved_notice)
+  program
+}
+
+test "a ranking that the chair has left alone is replaced with no question" with scenarios {
+  on_a_machine(() => {
+    first = start_with_sample_saved()
+    original = ranking_on_disk()
+    expect after(first, "Js").contains(saved_notice) and quit(first) == 0
+    changed = ranking_on_disk()
+    expect changed != original
+    expect after(start(), "Ks").contains(saved_notice) and ranking_on_disk() != changed
+  })
+}
+
+test "a ranking with a note is only replaced after a yes" with scenarios {
+  on_a_machine(() => {
+    program = start_with_sample_saved()
+    (plain, noted) = (ranking_on_disk(), add_note(note))
+    asking = after(program, "s")
+    expect ranking_on_disk() == noted and asking.contains(question)
+    for key in ["\r", "s", "q"] { expect after(program, key) == asking }
+
+    declined = after(program, each("n", "\x1b"))
+    expect declined.contains("The ranking wasn't saved.") and not declined.contains(question)
+    expect ranking_on_disk() == noted
+
+    expect after(program, "s").contains(question)
+    expect after(program, "y").contains(saved_notice) and ranking_on_disk() == plain
+    expect after(program, "s").contains(saved_notice)
+  })
+}
+
+test "another jury's ranking is left alone if the program ends at the question" with scenarios {
+  on_a_machine(() => {
+    expect quit(start_with_sample_saved()) == 0
+    piano = ranking_on_disk()
+    program = start_command("violin.json ranking.txt", has_terminal: true)
+    asking = after(program, setup_keys + "\r\rs")
+    expect ranking_on_disk() == piano and asking.contains(question)
+
+    // The jury's own file is still saved while the question is open.
+    expect jury_json.decode(read_file("violin.json") else "").unfinished_judges().is_empty()
+
+    is_ctrl_c = each(true, false)
+    if is_ctrl_c { program.type_text("\x03") } else { program.signal(:term) }
+    expect program.wait_for_exit(10s) == if is_ctrl_c { 130 } else { 143 }
+    expect ranking_on_disk() == piano
+  })
+}
+
+test "a yes doesn't cover a note that was added after the question" with scenarios {
+  on_a_machine(() => {
+    program = start_with_sample_saved()
+    (plain, _) = (ranking_on_disk(), add_note(note))
+    expect after(program, "s").contains(question)
+    noted_twice = add_note("And by the rector.\n")
+    expect after(program, "y").contains(question) and ranking_on_disk() == noted_twice
+    expect after(program, "y").contains(saved_notice) and ranking_on_disk() == plain
+  })
+}
+
+test "nor does it cover a shopping list" with scenarios {
+  on_a_machine(() => {
+    program = start_with_sample_saved()
+    _ = add_note(note)
+    expect after(program, "s").contains(question)
+    write_file("ranking.txt", "shopping list")
+    refused = after(program, "y")
+    expect refused.contains("ranking.txt holds something else") and not refused.contains(question)
+    expect ranking_on_disk() == "shopping list"
+  })
+}
