@@ -1,10 +1,14 @@
 // These tests run the real main on a simulated machine, where waiting takes no time.
+import random
 import tasks
 import extra/tui
 import server/scenarios {
-  HostProcess, becomes_true, main_host, power_loss, read_file, run_command, start_command,
-  write_file,
+  HostProcess, becomes_true, main_host, power_loss, read_file, remove_file, run_command,
+  start_command, write_file,
 }
+import ./jury { Jury }
+import ./ranking { rank }
+import ./samples { jury_of }
 
 const arguments = "jury.json ranking.txt"
 
@@ -358,5 +362,108 @@ test "nor does it cover a shopping list" with scenarios {
     refused = after(program, "y")
     expect refused.contains("ranking.txt holds something else") and not refused.contains(question)
     expect ranking_on_disk() == "shopping list"
+  })
+}
+
+fn report_of(jury: Jury) -> Text { report.as_text(jury, rank(jury.lanes, jury.candidates.size)) }
+
+fn report_of_saved_jury() -> Text { report_of(jury_json.decode(read_file("jury.json") else "")) }
+
+const shopping_list = "shopping list"
+
+// What the ranking's file should hold, and what the chair should be asked, in the ticket's words.
+type ExpectedFile {
+  contents: Text? = none,
+  at_opening: Text,
+  last_saved: Text? = none,
+  // What the file held when the question that's open was asked.
+  asked_about: Text? = none,
+}
+
+// Each of these returns what the screen should then say.
+fn ExpectedFile.press_s(edit self, current: Text) -> Str {
+  if @contents is none or [some(""), current, @last_saved, @at_opening].has(@contents) {
+    return @replace_with(current)
+  }
+
+  if @contents is some(text) and text.starts_with(shopping_list) { return "holds something else" }
+  @asked_about = @contents
+  question
+}
+
+fn ExpectedFile.press_y(edit self, current: Text) -> Str {
+  if @asked_about.take() == @contents { @replace_with(current) } else { @press_s(current) }
+}
+
+fn ExpectedFile.replace_with(edit self, current: Text) -> Str {
+  (@contents, @last_saved) = (current, current)
+  saved_notice
+}
+
+fn ExpectedFile.press(edit self, key: Str, current: Text) -> Str {
+  if @asked_about is none {
+    return if key == "s" { @press_s(current) } else { "" }
+  }
+
+  if key == "y" { return @press_y(current) }
+  if key is not "n" | "\x1b" { return question }
+  @asked_about = none
+  "The ranking wasn't saved."
+}
+
+// Returns what someone else might leave in the file. `history` has each ranking that the jury has
+// had.
+fn meddled(contents: Text?, history: [Text], edit rng: random.Rng) -> Text? {
+  earlier = history[rng.below(history.size)]
+  match rng.below(10) {
+    0 => none
+    1 => ""
+    2 => shopping_list
+    3 => report_of(jury_of("B A", 2))
+    4 => earlier.replace("\nCIRCLES\n", "{note}\nCIRCLES\n")
+    5 | 6 => if contents is some(text) and not text.is_empty() { text + "\n" } else { contents }
+    else => earlier
+  }
+}
+
+const saving_keys: List<Text> = ["s", "s", "s", "s", "y", "y", "n", "\x1b", "J", "K", "l", "u"]
+
+test "whoever writes the ranking's file, s only replaces its own work or what got a yes" (seed: u32)
+    with scenarios {
+  on_a_machine(() => {
+    write_file("jury.json", jury_json.encode(jury_of("B A C, C A B", 3)))
+    var rng = random.new(seed), history: List<Text> = [report_of_saved_jury()]
+    var program = start(), expected = ExpectedFile { at_opening: history[0] }
+    for _ in 0..40 {
+      match rng.below(16) {
+        0 => {
+          program.type_text("\x03")
+          expect program.wait_for_exit(5s) == 130
+          program = start()
+          expected = ExpectedFile {
+            contents: expected.contents,
+            at_opening: report_of_saved_jury(),
+          }
+        }
+        1..=4 => {
+          expected.contents = meddled(expected.contents, history, edit rng)
+          if expected.contents is some(text) {
+            write_file("ranking.txt", text)
+          } else {
+            remove_file("ranking.txt")
+          }
+        }
+        else => {
+          key = saving_keys[rng.below(saving_keys.size)]
+          message = expected.press(key, report_of_saved_jury())
+          shown = after(program, key)
+          expect read_file("ranking.txt") == expected.contents
+          expect shown.contains(message) and shown.contains(question) == (message == question)
+          history.push_unique(report_of_saved_jury())
+        }
+      }
+    }
+
+    expect read_file("ranking.txt") == expected.contents
   })
 }
