@@ -23,8 +23,6 @@
   file is reordered by hand, the report still calls the order fixed beforehand. A renaming to a
   look-alike, as with a Cyrillic letter, is allowed and reported. The alternative is to give the
   judges a copy of the order when it's fixed.
-- **May `s` replace another jury's ranking, or one with notes added to it?** It does, without asking.
-  The alternative is to ask first, unless this run wrote what's there.
 
 ## What must always hold
 1. A judge who abstains on a candidate affects no comparison involving that candidate.
@@ -37,6 +35,8 @@
 5. Moving one candidate in a lane never changes what that judge said about the others.
 6. An explanation is true of the lanes as they stand, or as they stood when it was saved.
 7. The chair's work is never lost without warning, and no other file is overwritten.
+8. Nothing that someone added to a ranking's file, and no other jury's ranking, is replaced unless
+   the chair said yes to replacing just that.
 
 ## Other rules
 - A candidate whom a judge hasn't placed yet counts as an abstention. The ranking can still be
@@ -54,8 +54,15 @@
 - The jury's file is saved a fifth of a second after a change, and on leaving. A failure stays on
   the screen, and the save is tried again. If it still fails on leaving, the jury is printed.
 - A jury's file that's invalid, or that something else has changed meanwhile, is never overwritten.
-- The ranking's file is only replaced if it's empty or holds a ranking, with all of its sections. On
-  leaving, the program warns if that ranking no longer matches the jury.
+- `s` saves at once only if the ranking's file is missing or empty, or holds exactly the ranking that
+  would be saved now, the one that this run last saved, or that of the jury as this run opened it.
+- If it holds any other ranking, `s` asks. `y` replaces it, `n` or `Esc` leaves it, and other keys do
+  nothing. Ctrl-C and signals end the program, and leave the file alone.
+- A yes covers one save, of what the file held when the chair was asked. If the file has changed by
+  then, `y` counts as a fresh `s`.
+- A file holds a ranking if it begins with a ranking's title and has all of its sections. Any other
+  is refused with no question, even a ranking with a note above its title.
+- On leaving, the program warns if the file holds a ranking that isn't exactly what `s` would save.
 - The exit code is 0 after `q`, 130 after Ctrl-C, 2 for a wrong command line, and 1 if the jury
   couldn't be read or saved or there's no terminal.
 - The lanes widen to fit the longest name, so fewer of them may be on the screen at once.

@@ -8,7 +8,7 @@ Build it with `stet build`, and try the sample jury:
 
 Press `3`, `Enter`, `↑`, `↑` and `Enter` to see why Yuna Park is above Noor Haddad, despite losing 1–2 head to head. Then `s` saves the ranking, and `q` quits.
 
-The first file keeps the names and the lanes, and is saved as you work. For a new jury, name one that doesn't exist yet. The second gets the ranking and its reasoning when you press `s`, and looks like [this](test/circle_report.txt).
+The first file keeps the names and the lanes, and is saved as you work. For a new jury, name one that doesn't exist yet. The second gets the ranking and its reasoning when you press `s`, and looks like [this](test/circle_report.txt). If it holds a different ranking, or one that has been edited, `s` asks first: `y` replaces it, and `n` or `Esc` leaves it. A file that holds anything else is never replaced.
 
 ## Screens and keys
 The digits choose a screen, the arrows or `h j k l` move the cursor, and `u` undoes a change.
@@ -69,4 +69,5 @@ These hold for any number of judges and candidates.
 - That some use is said to have made a difference exactly if another tie-break order gives another ranking. This tries every order of five candidates.
 - That each key moves a candidate to the right spot, that undo takes back the last change, that a fair name is accepted, and the rest of the screens.
 - Reading and saving, and that a save replaces nothing that it shouldn't. The tests include a full disk, one that drops out during a save, a pipe in place of a file, a signal, a power cut and two copies running at once.
+- When `s` asks, and what a yes covers. Drawn runs of keys, restarts and outside edits are compared with a model. The file is checked again during the save, but what another program writes in the instant before it's replaced can still be lost.
 - Size. With 200 candidates and 15 judges, each key took under a tenth of a second.

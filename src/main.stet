@@ -10,12 +10,12 @@ import extra/term_ui as ui
 import ./app { App }
 import ./jury_file { JuryFile }
 import ./jury_json
-import ./ranking_file
+import ./ranking_file { Contents, RankingFile }
 import ./report
 import ./view
 
 // Only these two write to the disk, and each checks what it's replacing.
-claim never uses files except [files.read, JuryFile.save, ranking_file.save]
+claim never uses files except [files.read, JuryFile.save, RankingFile.save]
 
 // Combines the rankings of an audition jury.
 data Options {
@@ -32,7 +32,13 @@ const save_interval = 200ms
 // With `uses_alt`, a key that came just after Esc would be lost.
 const screen_options = ui.Options { uses_mouse: false, uses_alt: false }
 
-type State { app: App, file: JuryFile }
+type State {
+  app: App,
+  file: JuryFile,
+  ranking_file: RankingFile,
+  // While the chair is being asked whether to replace the ranking's file, this is what it held.
+  asked_about: Contents? = none,
+}
 
 // After a failure, it isn't known what the file would hold after a power cut.
 fn State.needs_saving(self) -> Bool {
@@ -45,24 +51,35 @@ fn State.save(edit self) {
   @file.save(@app.sheet.jury) catch e { @app.save_problem = e.unquoted() }
 }
 
-fn save_ranking(edit app: App, file: cli.File) {
-  if app.sheet.ranking.places.is_empty() {
-    app.notice = "There's no ranking to save yet."
+fn State.save_ranking(edit self, file: cli.File, approved: Contents? = none) {
+  if @app.sheet.ranking.places.is_empty() {
+    @app.notice = "There's no ranking to save yet."
     return
   }
 
-  ranking_file.save(file.path(), report.as_text(app.jury(), app.sheet.ranking)) catch e {
+  @ranking_file.save(report.as_text(@app.jury(), @app.sheet.ranking), approved) catch e {
     reason = match e {
       io.Error(problem) => problem.unquoted()
-      ranking_file.HoldsSomethingElse(_) => "{file.text()} holds something else."
+      ranking_file.Refusal(:holds_something_else) => "{file.text()} holds something else."
+      ranking_file.Refusal(:holds_different_ranking(contents)) => {
+        @asked_about = contents
+        return
+      }
     }
 
-    app.notice = "The ranking wasn't saved: {reason}"
+    @app.notice = "The ranking wasn't saved: {reason}"
     return
   }
 
-  kind = if app.jury().unfinished_judges().is_empty() { "final" } else { "provisional" }
-  app.notice = "The {kind} ranking is saved in {file.text()}."
+  kind = if @app.jury().unfinished_judges().is_empty() { "final" } else { "provisional" }
+  @app.notice = "The {kind} ranking is saved in {file.text()}."
+}
+
+fn State.show_question(edit self, file: cli.File) {
+  if @asked_about is none { return }
+  is_yes = view.ask_to_replace(file.text()) else return
+  contents = @asked_about.take()
+  if is_yes { @save_ranking(file, contents) } else { @app.notice = "The ranking wasn't saved." }
 }
 
 fn warn_if_out_of_date(app: App, file: cli.File) {
@@ -80,7 +97,8 @@ fn run_on_screen(edit state: State, options: Options) -> ui.Ending {
   (ending, received) = terminal.full_screen(time_to_stop, screen => with ScreenIo = screen.io() {
     ui.run(edit state, screen_options, (edit draft, edit provider) => with ui.View = edit provider {
       view.show(edit draft.app)
-      if ui.is_pressed(:char('s')) { save_ranking(edit draft.app, options.ranking) }
+      if ui.is_pressed(:char('s')) { draft.save_ranking(options.ranking) }
+      draft.show_question(options.ranking)
       if draft.needs_saving() and ui.every("save", save_interval) { draft.save() }
     })
   })
@@ -102,7 +120,8 @@ fn main() -> u8 {
     }
   }
 
-  var state = State { app: App.new(file.jury.value), file }
+  app = App.new(file.jury.value)
+  var state = State { ranking_file: RankingFile.new(options.ranking.path(), app.sheet), app, file }
   var exit_code: u8 = match run_on_screen(edit state, options) {
     :quit => 0
     :interrupted => 130  // as a shell reports Ctrl-C

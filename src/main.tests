@@ -467,3 +467,80 @@ test "whoever writes the ranking's file, s only replaces its own work or what go
     expect read_file("ranking.txt") == expected.contents
   })
 }
+
+test "the question takes every key on every screen, and leaves the screen as it was"
+    with scenarios {
+  on_a_machine(() => {
+    program = start_with_sample_saved()
+    noted = add_note(note)
+    before = after(program, "3\r{each("1", "2", "3", "4", "5")}j")
+    jury = read_file("jury.json")
+    asking = after(program, "s")
+    expect asking.contains(question)
+
+    others = "\r qsuaxrdfpYNJKhjkl=12345\t\x7f\x1b[A\x1b[B\x1b[6~\x1b[6~\x1b[200~y\x1b[201~"
+    expect after(program, others) == asking
+
+    // Any key clears the notice.
+    _ = after(program, each("n", "\x1b"))
+    expect after(program, "z") == before
+    expect ranking_on_disk() == noted and read_file("jury.json") == jury
+  })
+}
+
+test "keys that come along with s go to the question" with scenarios {
+  on_a_machine(() => {
+    program = start_with_sample_saved()
+    (plain, noted) = (ranking_on_disk(), add_note(note))
+    expect after(program, "ssJq\r").contains(question) and ranking_on_disk() == noted
+    program.type_text("yq")
+    expect program.wait_for_exit(5s) == 0 and ranking_on_disk() == plain
+  })
+}
+
+test "a save that fails uses up its yes, and doesn't count as the last one saved" with scenarios {
+  on_a_machine(() => {
+    program = start_with_sample_saved()
+    expect after(program, "Js").contains(saved_notice)
+    is_noted = each(false, true)
+    if is_noted { _ = add_note(note) }
+    before = ranking_on_disk()
+
+    main_host().edit_disk(disk => disk.free_bytes = 0)
+    expect after(program, "KKs" + if is_noted { "y" } else { "" }).contains("wasn't saved: ")
+    expect ranking_on_disk() == before
+
+    main_host().edit_disk(disk => disk.free_bytes = 1 << 20)
+    expect after(program, "s").contains(if is_noted { question } else { saved_notice })
+  })
+}
+
+test "of two juries that save to one file at once, one is asked" with scenarios {
+  on_a_machine(() => {
+    write_file("jury.json", sample_jury)
+    write_file("violin.json", jury_json.encode(jury_of("B A", 2)))
+    (piano, violin) = (start(), start_command("violin.json ranking.txt", has_terminal: true))
+    press(violin, "", "The Jury's Ranking")
+    piano.type_text("s")
+    violin.type_text("s")
+    _ = tasks.sleep(1s)
+
+    (saved, asked) = if ranking_on_disk().contains("Yuna") {
+      (piano, violin)
+    } else {
+      (violin, piano)
+    }
+
+    expect screen(saved).contains(saved_notice) and screen(asked).contains(question)
+  })
+}
+
+test "the question gives a long name whole, as it was typed" with scenarios {
+  on_a_machine(() => {
+    name = "./auditions/spring-2027/piano/second-round/the-final-ranking.txt"
+    write_file("jury.json", sample_jury)
+    write_file(name.trim_prefix("./"), report_of(jury_of("B A", 2)))
+    asking = after(start_command("jury.json {name}", has_terminal: true), "s")
+    expect asking.contains("{name} holds") and asking.contains("Replace it?")
+  })
+}

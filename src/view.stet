@@ -46,6 +46,19 @@ pub fn show(edit app: App) {
   roster.show_dialog(edit app)
 }
 
+// Draws the question over the screen. Returns none until the chair has said yes or no.
+pub fn ask_to_replace(file_name: Str) -> Bool? {
+  var answer: Bool? = none
+  ui.dialog("replace", "Save the ranking", width: :fit, () => {
+    ui.text("{file_name} holds a different ranking, or has been edited. Replace it?")
+    if ui.is_pressed(:char('y')) { answer = true }
+    if ui.is_pressed(:char('n')) or ui.is_pressed(:escape) { answer = false }
+    widgets.key_hints([("y", "replace it"), ("n", "leave it")])
+  })
+
+  answer
+}
+
 fn header(app: App) {
   var runs: List<Run> = [Run { text: "The Jury's Ranking ", style: Style { bold: true } }]
   for screen in Screen.all {

@@ -2,6 +2,7 @@
 import random
 import ./jury { Jury }
 import ./jury_json
+import ./ranking { rank }
 import ./report
 import ./samples { jury_of }
 import ./screens/chair { Chair }
@@ -32,7 +33,12 @@ test "no keys cause a panic, change a fixed order, or make a jury that can't be 
     }
 
     saved = jury_json.encode(after)
-    expect jury_json.encode(jury_json.decode(saved)) == saved
+    reopened = jury_json.decode(saved)
+    expect jury_json.encode(reopened) == saved
+
+    // The next run has to know this jury's saved ranking for its own.
+    expect report.as_text(reopened, rank(reopened.lanes, reopened.candidates.size))
+      == report.as_text(after, chair.app.sheet.ranking)
   }
 }
 
