@@ -7,6 +7,7 @@ import server/scenarios {
   start_command, write_file,
 }
 import ./jury { Jury }
+import ./phrases { any_order, may_depend }
 import ./ranking { rank }
 import ./samples { jury_of }
 
@@ -544,9 +545,6 @@ test "the question gives a long name whole, as it was typed" with scenarios {
     expect asking.contains("{name} holds") and asking.contains("Replace it?")
   })
 }
-
-const may_depend = "Places without a mark may also depend on the tie-break order."
-const any_order = "Every tie-break order gives this ranking."
 
 // Returns the words of the last panel on the screen, however its lines are wrapped.
 fn last_panel(shown: Str) -> Text {

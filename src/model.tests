@@ -173,6 +173,14 @@ fn permutations(count: Size) -> List<List<Size>> {
   all_orders
 }
 
+// Counts the jury again under every tie-break order.
+pub fn another_order_differs(jury: [Scores], count: Size, places: [Place]) -> Bool {
+  permutations(count).any(redrawn => {
+    other = slow_count(jury.map(scores => redrawn.map(candidate => scores[candidate])), count)
+    other.places.map(place => redrawn[place.candidate]) != places.map(place => place.candidate)
+  })
+}
+
 // The harm that reporting is there to prevent: the tie-break order moves someone, and nobody is
 // told.
 test "a use is called decisive exactly if another tie-break order gives another ranking" (
@@ -180,11 +188,6 @@ test "a use is called decisive exactly if another tie-break order gives another 
 ) {
   jury = random_jury(seed, 5)
   ranking = rank(jury.map(scores => lane_from(scores)), 5)
-  could_differ = permutations(5).any(redrawn => {
-    other = slow_count(jury.map(scores => redrawn.map(candidate => scores[candidate])), 5)
-    other.places.map(place => redrawn[place.candidate])
-      != ranking.places.map(place => place.candidate)
-  })
-
-  expect uses_in(ranking).any(use => use.is_decisive()) == could_differ
+  expect uses_in(ranking).any(use => use.is_decisive())
+    == another_order_differs(jury, 5, ranking.places)
 }

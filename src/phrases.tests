@@ -6,6 +6,9 @@ import ./tally { Majority }
 
 pub const ordinals: List<Text> = ["1st", "2nd", "3rd", "4th", "5th", "6th", "7th", "8th"]
 
+pub const may_depend = "Places without a mark may also depend on the tie-break order."
+pub const any_order = "Every tie-break order gives this ranking."
+
 pub fn name(candidate: Size) -> Text { candidate_names[candidate] }
 
 pub fn listed(names: [Text]) -> Text {

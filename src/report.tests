@@ -1,8 +1,8 @@
 import ./model {
-  CandidateCount, Expected, Scores, lane_from, margin_of, random_jury, slow_count, varied_juries,
-  votes,
+  CandidateCount, Expected, Scores, another_order_differs, lane_from, margin_of, random_jury,
+  slow_count, varied_juries, votes,
 }
-import ./phrases { level_pair, listed, name, ordinals, read_chain, score }
+import ./phrases { any_order, level_pair, listed, may_depend, name, ordinals, read_chain, score }
 import ./ranking { rank }
 import ./samples { jury_of, jury_with }
 
@@ -50,6 +50,22 @@ test "every use of the tie rule, every circle and every pair is written down" (s
   expect pairs.lines.size - 2 == ranking.places.size * (ranking.places.size - 1) / 2
 }
 
+type FewCandidates = Size where it <= 5
+
+test "the jury is warned if another tie-break order would move anyone, and else told that none would" (
+  seed: u32,
+  count: FewCandidates,
+) {
+  scores = random_jury(seed, count)
+  jury = jury_with(scores.map(given => lane_from(given)), count)
+  ranking = rank(jury.lanes, count)
+  could_move = another_order_differs(scores, count, ranking.places)
+  for lines in [summary(jury, ranking), as_text(jury, ranking).lines().map(line => "{line}")] {
+    expect lines.has(may_depend) == could_move
+    expect lines.has(any_order) == (not could_move and not ranking.places.is_empty())
+  }
+}
+
 // What follows writes down what each section should say, from the slow model.
 
 fn expected_decision(decision: Decision) -> Text {
@@ -82,6 +98,7 @@ fn expected_opening(scores: [Scores], count: Size, expected: Expected) -> List<T
     "{champion.map(candidate => name(candidate)) else "Nobody"} beats every rival head to head.",
     "Majorities skipped to avoid a circle: {skipped} of {expected.decisions.size}.",
     "Uses of the tie rule: {expected.uses.size}, of which {decisive} made a difference.",
+    if decisive > 0 { may_depend } else { any_order },
   ]
 }
 
