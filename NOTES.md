@@ -1,29 +1,5 @@
 # Notes
 
-## Open questions about the spec
-- **What makes a majority strong?** With abstentions, 3–0 and 5–3 can be ordered either way. We go
-  by the margin, so 3–0 is the stronger, and 2–0 and 5–3 are equal.
-- **Which rule handles equal majorities?** The spec only says that it's fixed beforehand. We use a
-  *tie-break order* of the candidates, which the chair arranges or draws by lot, and fixes before
-  any lane can be filled in.
-- **May two candidates share a place?** We say no. Where the accepted majorities leave a place open,
-  the tie-break order fills it, and that's reported as a use of the rule.
-- **Where does a candidate go whom no judge has ranked?** They get no place, and are nobody's rival.
-  Otherwise someone who never played could come first by the tie-break order.
-- **May a name be corrected once the tie-break order is fixed?** We say yes, but the order keeps the
-  name that it was fixed with, the report gives both, and no other candidate may take either. So if
-  two candidates' lanes were entered under each other's names, the lanes have to be rearranged.
-- **Should everyone who owes their place to the tie rule be marked?** We mark only those whom it
-  helped directly. With the lanes B D C, D B C and C A D, the tie-break order A B C D puts B first
-  and marks only C, though A B D C would put A first. The use itself is reported. The alternative is
-  to warn that unmarked places may depend on the rule too.
-- **May someone win who was never compared with anyone?** They can, by the tie rule and with its
-  mark, if their only judge ranked nobody else. The alternative is to give them no place.
-- **Must the order be safe from a chair who cheats?** We only guard the program's keys. If the jury's
-  file is reordered by hand, the report still calls the order fixed beforehand. A renaming to a
-  look-alike, as with a Cyrillic letter, is allowed and reported. The alternative is to give the
-  judges a copy of the order when it's fixed.
-
 ## What must always hold
 1. A judge who abstains on a candidate affects no comparison involving that candidate.
 2. Anyone who beats every rival head to head comes first.
@@ -37,12 +13,25 @@
 7. The chair's work is never lost without warning, and no other file is overwritten.
 8. Nothing that someone added to a ranking's file, and no other jury's ranking, is replaced unless
    the chair said yes to replacing just that.
+9. When the program says that every tie-break order gives this ranking, that's true.
 
 ## Other rules
+- A majority's strength is its margin, so 3–0 is stronger than 5–3, and 2–0 and 5–3 are equal.
+- The tie rule is a *tie-break order* of the candidates, which the chair arranges or draws by lot.
+- No places are shared. Where the accepted majorities leave one open, the tie-break order fills it,
+  and that's reported as a use of the rule.
+- Someone whom no judge has ranked has no place, and is nobody's rival. Someone who was ranked but
+  never compared gets their place by the tie rule, even if it's the first.
+- Only those whom the tie rule helped directly are marked. So under the count of its uses, wherever
+  that's shown or saved, a line says "Places without a mark may also depend on the tie-break order."
+  if any use made a difference, and otherwise "Every tie-break order gives this ranking."
 - A candidate whom a judge hasn't placed yet counts as an abstention. The ranking can still be
   saved, and is marked PROVISIONAL.
 - Once the tie-break order is fixed, a new candidate goes to its end and is marked as late. Nobody
   can be removed, so a candidate who withdraws is left out of every lane.
+- A name in a fixed order can be corrected, but can't pass to another candidate. The order keeps the
+  name that it was fixed with, the report gives both, and nobody else may take either.
+- Hand edits of the jury's file and look-alike names aren't guarded against, and README.md says so.
 - Names can be corrected, and judges added or removed, at any time. In the jury's file, the lists of
   candidates keep the fixed names, `renamed` has the corrections, and the lanes use the new names.
 - A name can't be blank or hold control characters. Two candidates, or two judges, can't have names

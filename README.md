@@ -26,7 +26,7 @@ A majority's strength is its margin, among the judges who ranked both candidates
 - Of majorities with equal margins, the one whose winner is earlier in that order is taken first. For one winner, it's the one whose loser is later.
 - If the accepted majorities allow several candidates in a place, the earliest gets it.
 
-Every use is reported, along with whether it made a difference. A `*` marks anyone whom the rule gave an open place, or saved from a majority against them. That can move others too, so a place with no `*`, even the first, may depend on a use that made a difference.
+Every use is reported, along with whether it made a difference. A `*` marks anyone whom the rule gave an open place, or saved from a majority against them. That can move others too, so a place with no `*`, even the first, may depend on a use that made a difference. The Ranking screen and the report warn of that whenever there was such a use, and otherwise say that every tie-break order gives this ranking.
 
 A name can still be corrected once the order is fixed. The report then gives the order by its original names, with each new one beside it, and nobody else can take either name.
 

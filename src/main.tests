@@ -546,11 +546,16 @@ test "the question gives a long name whole, as it was typed" with scenarios {
   })
 }
 
-// Returns the words of the last panel on the screen, however its lines are wrapped.
+// Returns the words of the last panel on the screen, without its line breaks or its scroll bar.
 fn last_panel(shown: Str) -> Text {
-  rows =
-    shown.lines().filter(line => line.starts_with("│")).map(line => line.split_text("│").list())
-  rows.flat_map(cells => cells[cells.size - 2].words().map(word => "{word}")).join(" ")
+  var text = ""
+  for line in shown.replace("┃", "").lines() {
+    if not line.starts_with("│") { continue }
+    cells = line.split_text("│").filter(cell => not cell.is_empty())
+    text += " {cells[cells.size - 1]}"
+  }
+
+  text.words().list().join(" ")
 }
 
 // Checks that one line follows the other on the Ranking and Reasoning screens, and in the file.
@@ -595,5 +600,15 @@ test "while nobody is ranked, neither is said" with scenarios {
     shown = last_panel(after(start(), each("3", "5")))
     expect shown.contains("Nobody has been ranked yet.")
     expect not shown.contains(may_depend) and not shown.contains(any_order)
+  })
+}
+
+test "a ranking that was saved without that line is asked about" with scenarios {
+  on_a_machine(() => {
+    program = start_with_sample_saved()
+    current = ranking_on_disk()
+    write_file("ranking.txt", current.replace("{may_depend}\n", ""))
+    expect after(program, "s").contains(question)
+    expect after(program, "y").contains(saved_notice) and ranking_on_disk() == current
   })
 }

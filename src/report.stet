@@ -111,6 +111,12 @@ pub fn summary(jury: Jury, ranking: Ranking) -> List<Text> {
   all_uses = tie_rule.uses_in(ranking)
   decisive = all_uses.count(use => use.is_decisive())
   lines.push("Uses of the tie rule: {all_uses.size}, of which {decisive} made a difference.")
+  if decisive > 0 {
+    lines.push("Places without a mark may also depend on the tie-break order.")
+  } else {
+    lines.push("Every tie-break order gives this ranking.")
+  }
+
   lines
 }
 

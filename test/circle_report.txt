@@ -9,6 +9,7 @@ THE JURY'S RANKING
 Nobody beats every rival head to head.
 Majorities skipped to avoid a circle: 1 of 9.
 Uses of the tie rule: 3, of which 2 made a difference.
+Places without a mark may also depend on the tie-break order.
 
 CIRCLES
 =======
