@@ -44,6 +44,7 @@ These hold for any number of judges and candidates.
 - Each place goes to the earliest of those whom the accepted majorities allow in it. All the others who were allowed are recorded as passed over, and nobody else is.
 - The list of uses has each set of equal majorities and each open place, once, in order, and nothing else. A use counts as having made a difference exactly if it filled an open place or is to blame for a skipped majority, and those whom it helped that way are exactly the ones to be marked.
 - Nobody loses out in silence. A skipped majority was overruled by strictly stronger ones, or is in a use that made a difference. Accepted majorities put each candidate above the next, or their place is listed as open.
+- If no use made a difference, every tie-break order gives the same ranking.
 
 **Editing**
 - No lane has anything in it until the tie-break order is fixed. From then on it stays fixed, and each candidate keeps their spot, the name that they were fixed with, and their late mark or lack of one. A late candidate can join the end. Undo can take only such a one away again, and never once a judge has ranked them, even if that ranking is undone first.
@@ -66,7 +67,7 @@ These hold for any number of judges and candidates.
 
 ## What's only tested
 - The report, every pair's explanation, the `*` marks and the grid. On drawn juries, their names, scores and verdicts are compared with a slow model's.
-- That some use is said to have made a difference exactly if another tie-break order gives another ranking. This tries every order of five candidates.
+- That if a use made a difference, some other tie-break order does give another ranking, and that the line under the count of uses is the right one. These try every order of up to five candidates.
 - That each key moves a candidate to the right spot, that undo takes back the last change, that a fair name is accepted, and the rest of the screens.
 - Reading and saving, and that a save replaces nothing that it shouldn't. The tests include a full disk, one that drops out during a save, a pipe in place of a file, a signal, a power cut and two copies running at once.
 - When `s` asks, and what a yes covers. Drawn runs of keys, restarts and outside edits are compared with a model. The file is checked again during the save, but what another program writes in the instant before it's replaced can still be lost.
