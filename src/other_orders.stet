@@ -42,6 +42,7 @@ pub proof fn every_order_agrees(lanes: [Lane], redrawn: [Lane], count: Size, red
   nobody_loses_out_in_silence(lanes, count)
   if rank(lanes, count) returns ours and rank(redrawn, count) returns theirs {
     if uses_in(ours) returns all_uses and every use in all_uses { not use.is_decisive() } {
+      // The votes alone account for our ranking, so their count has to reach the same verdicts.
       prove is_settled(ours)
       count_is_followed(lanes, count, ours)
       count_is_followed(redrawn, count, theirs)

@@ -78,9 +78,6 @@ proof fn count_is_followed(lanes: [Lane], count: Size, ranking: Ranking) {
   claim follows_verdicts(ranking, count)
 
   prove every decision in ranking.decisions { tally.is_majority(lanes, count, decision.majority) }
-  prove every decision in ranking.decisions {
-    is_in_running(lanes, decision.majority.winner) and is_in_running(lanes, decision.majority.loser)
-  }
 }
 
 proof fn counts_match(
@@ -99,10 +96,6 @@ proof fn counts_match(
   claim has_majorities_of(theirs, ours, redraw.new_number)
   claim every candidate in 0..count {
     is_in_running(redrawn, redraw.new_number[candidate]) == is_in_running(lanes, candidate)
-  }
-
-  prove every a in 0..count, b in 0..count {
-    votes(redrawn, redraw.new_number[a], redraw.new_number[b]) == votes(lanes, a, b)
   }
 
   majorities_carry_over(lanes, redrawn, count, redraw.new_number, ours, theirs)
@@ -127,21 +120,8 @@ proof fn majorities_carry_over(
 
   claim has_majorities_of(other, ranking, numbers)
 
-  prove every decision in ranking.decisions { tally.is_majority(lanes, count, decision.majority) }
-  prove every decision in other.decisions {
-    tally.is_majority(other_lanes, count, decision.majority)
-  }
-
   prove every decision in ranking.decisions {
     tally.beats(other_lanes, numbers[decision.majority.winner], numbers[decision.majority.loser])
-  }
-
-  prove every decision in ranking.decisions {
-    tally.has_pair(
-      other.decisions.map(twin => twin.majority),
-      numbers[decision.majority.winner],
-      numbers[decision.majority.loser],
-    )
   }
 }
 
@@ -169,36 +149,12 @@ proof fn verdicts_agree(ours: Ranking, theirs: Ranking, count: Size, redraw: Red
 
   // If we skip it, that's for a chain of stronger ones, which they've already accepted.
   stronger = stronger_than(ours.decisions, majority.margin())
-  accepted_by_both(ours, theirs, count, redraw, stronger, earlier)
   chain_goes_down(
     stronger,
     redraw.old_number[majority.loser],
     redraw.old_number[majority.winner],
     candidate => position_as(theirs, redraw.new_number, candidate),
   )
-}
-
-// What we accept, they do too, once we're known to agree on every majority of its margin.
-proof fn accepted_by_both(
-  ours: Ranking,
-  theirs: Ranking,
-  count: Size,
-  redraw: Redraw,
-  some_ours: [Decision],
-  some_theirs: [Decision],
-) {
-  require are_alike(ours, theirs, count, redraw) and agrees_with(ours, some_theirs, redraw)
-  require every decision in some_ours { ours.decisions.has(decision) }
-  require every decision in some_ours, twin in theirs.decisions {
-    if twin.majority.margin() == decision.majority.margin() { some_theirs.has(twin) }
-  }
-
-  claim every decision in some_ours {
-    if decision.is_accepted() {
-      position_as(theirs, redraw.new_number, decision.majority.winner)
-        < position_as(theirs, redraw.new_number, decision.majority.loser)
-    }
-  }
 }
 
 // Each of our places is above the next in their ranking too, which leaves it no other order.
@@ -216,7 +172,6 @@ proof fn places_agree(ours: Ranking, theirs: Ranking, count: Size, redraw: Redra
 
   claim placed(theirs).map(number => redraw.old_number[number]) == placed(ours)
 
-  accepted_by_both(ours, theirs, count, redraw, ours.decisions, theirs.decisions)
   moved_to = placed(ours).map(candidate => position_as(theirs, redraw.new_number, candidate))
   prove every at in 1..moved_to.size { moved_to[at - 1] < moved_to[at] } by {
     chain_goes_down(
