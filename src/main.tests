@@ -429,8 +429,7 @@ fn meddled(contents: Text?, history: [Text], edit rng: random.Rng) -> Text? {
 
 const saving_keys: List<Text> = ["s", "s", "s", "s", "y", "y", "n", "\x1b", "J", "K", "l", "u"]
 
-test "whoever writes the ranking's file, s only replaces its own work or what got a yes" (seed: u32)
-    with scenarios {
+fn check_drawn_run(seed: u32) {
   on_a_machine(() => {
     write_file("jury.json", jury_json.encode(jury_of("B A C, C A B", 3)))
     var rng = random.new(seed), history: List<Text> = [report_of_saved_jury()]
@@ -467,6 +466,17 @@ test "whoever writes the ranking's file, s only replaces its own work or what go
 
     expect read_file("ranking.txt") == expected.contents
   })
+}
+
+test "whoever writes the ranking's file, s only replaces its own work or what got a yes" (seed: u32)
+    with scenarios {
+  check_drawn_run(seed)
+}
+
+// A test that runs the whole program only draws a few seeds, and these reach the rarer cases.
+test "that goes for a hundred fixed runs too" with scenarios {
+  set_time_limit(120s)
+  check_drawn_run(u32(each(0..100)))
 }
 
 test "the question takes every key on every screen, and leaves the screen as it was"
