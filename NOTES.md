@@ -14,6 +14,10 @@
 8. Nothing that someone added to a ranking's file, and no other jury's ranking, is replaced unless
    the chair said yes to replacing just that.
 9. When the program says that every tie-break order gives this ranking, that's true.
+10. Nobody is passed over: the offers, and then the waiting list, go to the contenders strictly in
+    ranking order. A *contender* is ranked and hasn't withdrawn.
+11. A withdrawal changes no place, mark or explanation, and leaves no other candidate worse off.
+12. For anyone who isn't borderline, every tie-break order agrees on whether they get an offer.
 
 ## Other rules
 - A majority's strength is its margin, so 3–0 is stronger than 5–3, and 2–0 and 5–3 are equal.
@@ -26,17 +30,38 @@
   that's shown or saved, a line says "Places without a mark may also depend on the tie-break order."
   if any use made a difference, and otherwise "Every tie-break order gives this ranking."
 - A candidate whom a judge hasn't placed yet counts as an abstention. The ranking can still be
-  saved, and is marked PROVISIONAL.
+  saved, and is marked PROVISIONAL unless every such candidate has withdrawn.
 - Once the tie-break order is fixed, a new candidate goes to its end and is marked as late. Nobody
-  can be removed, so a candidate who withdraws is left out of every lane.
+  can be removed, and the Roster's `x` points to the Offers screen, where they can be withdrawn.
+- Withdrawing is refused until that order is fixed. A withdrawn candidate stays in the lanes, the
+  count, the ranking and the tie-break order, and the Roster marks them "(withdrawn)".
+- The number of offers and the length of the waiting list start at 0, and can be set at any time.
+  Each is 0 to 999, typed as digits, with spaces around them ignored. Anything else, even an empty
+  answer, is refused, and the question stays open for another try.
+- The groups are "Offered", "Waiting list", "Not offered" and "Withdrawn", and an empty one is left
+  out. Each is in ranking order, with the ranking's numbers, and then the unranked in tie-break order.
+- Someone offered or waiting gets a note if no more than half of the judges ranked them. That counts
+  every judge, even one whose lane is empty.
+- A majority is *firm* if no chain of majorities, each at least as strong, leads from its loser back
+  to its winner. A chain of firm ones puts one candidate *surely above* another. Both kinds of chain
+  may use withdrawn candidates.
+- With N offers, a contender is *borderline* unless they're surely above all but fewer than N other
+  contenders, or at least N contenders are surely above them, or no use of the tie rule made a
+  difference. That's about the offers alone, and not the waiting list.
+- Ahead of the groups come the ranking's PROVISIONAL line, if it has one, and a line that names the
+  borderline, says that every tie-break order gives these offers, or says that nobody is ranked.
+- The report has those lines and groups as its second section, OFFERS, only if either number is
+  above 0 or someone has withdrawn.
 - A name in a fixed order can be corrected, but can't pass to another candidate. The order keeps the
   name that it was fixed with, the report gives both, and nobody else may take either.
 - Hand edits of the jury's file and look-alike names aren't guarded against, and README.md says so.
 - Names can be corrected, and judges added or removed, at any time. In the jury's file, the lists of
-  candidates keep the fixed names, `renamed` has the corrections, and the lanes use the new names.
+  candidates keep the fixed names, `renamed` has the corrections, and the lanes and `withdrawn` use
+  the new names.
 - A name can't be blank or hold control characters. Two candidates, or two judges, can't have names
   that differ only in case, in the width of their spaces or in invisible characters. In the jury's
   file, such names mean the same person, and a list that has two of them is refused.
+- The two numbers and the withdrawals are kept with the jury, and can be undone like any change.
 - Undo goes back as far as the start of this run or the fixing of the order, whichever is later. It
   can take back the adding of a late candidate, but stops there if a judge has ever ranked them.
 - A third selected candidate replaces the second.
@@ -49,8 +74,8 @@
   nothing. Ctrl-C and signals end the program, and leave the file alone.
 - A yes covers one save, of what the file held when the chair was asked. If the file has changed by
   then, `y` counts as a fresh `s`.
-- A file holds a ranking if it begins with a ranking's title and has all of its sections. Any other
-  is refused with no question, even a ranking with a note above its title.
+- A file holds a ranking if it begins with a ranking's title and has all of its sections, with or
+  without OFFERS. Any other is refused with no question, even a ranking with a note above its title.
 - On leaving, the program warns if the file holds a ranking that isn't exactly what `s` would save.
 - The exit code is 0 after `q`, 130 after Ctrl-C, 2 for a wrong command line, and 1 if the jury
   couldn't be read or saved or there's no terminal.
