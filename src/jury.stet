@@ -9,6 +9,8 @@ pub data Candidate {
   fixed_name: Text,
   // A late candidate was added after the order was fixed.
   is_late: Bool = false,
+  // Someone who has withdrawn is still counted and ranked, but gets no offer.
+  is_withdrawn: Bool = false,
 }
 
 pub fn Candidate.is_renamed(self) -> Bool { @name != @fixed_name }
@@ -22,9 +24,10 @@ pub type Jury {
   // No lane has anything in it until the tie-break order is fixed.
   claim @is_order_fixed or every lane in @lanes { lane.standings.is_empty() }
 
-  // Until then, nobody counts as late or as renamed.
-  claim @is_order_fixed
-    or every entry in @candidates { not entry.is_late and not entry.is_renamed() }
+  // Until then, nobody counts as late, as renamed or as withdrawn.
+  claim @is_order_fixed or every entry in @candidates {
+    not entry.is_late and not entry.is_renamed() and not entry.is_withdrawn
+  }
 
   // No name, whether current or fixed, belongs to two candidates. So none can move in the order.
   claim every i in 0..@candidates.size, j in 0..@candidates.size {
@@ -38,8 +41,8 @@ pub type Jury {
 
   claim every method { keeps_order(old self, self) }
 
-  // Only a correction changes a name in a fixed order.
-  claim every method except [rename_candidate] {
+  // Only a correction or a withdrawal changes an entry in a fixed order. Each claims what it keeps.
+  claim every method except [rename_candidate, toggle_withdrawal] {
     if old @is_order_fixed { (old @candidates).is_prefix_of(@candidates) }
   }
 
@@ -78,6 +81,7 @@ pub table Refusal  | message: Str {
   name_reserved    | "Another candidate has that name in the fixed tie-break order."
   order_fixed      | "The tie-break order is fixed, so it can't be changed."
   order_not_fixed  | "The tie-break order has to be fixed before a lane is filled in."
+  too_early        | "Nobody can withdraw until the tie-break order is fixed."
 }
 
 pub fn Jury.new() -> Jury { Jury {} }
@@ -92,10 +96,15 @@ pub fn Jury.names(self, candidates: [Size]) -> List<Text> {
   candidates.map(candidate => @candidates[candidate].name)
 }
 
-// Returns the names of the judges who have neither ranked nor abstained on some candidate.
+pub fn Jury.is_withdrawn(self, candidate: Size) -> Bool { @candidates[candidate].is_withdrawn }
+
+// Returns the names of the judges who have neither ranked nor abstained on some candidate who
+// hasn't withdrawn.
 pub fn Jury.unfinished_judges(self) -> List<Text> {
   @lanes
-    .filter(lane => not lane.candidates_with(:unplaced, @candidates.size).is_empty())
+    .filter(lane => {
+      lane.candidates_with(:unplaced, @candidates.size).any(waiting => not @is_withdrawn(waiting))
+    })
     .map(lane => lane.judge)
 }
 
@@ -109,11 +118,34 @@ pub fn Jury.rename_candidate(edit self, candidate: Size, typed: Str) {
   claim @candidates.size == old @candidates.size
   claim every at, entry in @candidates { at == candidate or entry == (old @candidates)[at] }
 
+  // A withdrawal outlasts a change of name.
+  claim every at, entry in @candidates { entry.is_withdrawn == (old @candidates)[at].is_withdrawn }
+
   var others = copy @candidates
   others.remove(candidate)
   name = checked_candidate_name(typed, others)
   if not @is_order_fixed { @candidates[candidate].fixed_name = name }
   @candidates[candidate].name = name
+}
+
+// Withdraws a candidate, or reinstates one who has withdrawn.
+pub fn Jury.toggle_withdrawal(edit self, candidate: Size) {
+  claim succeeds == @is_order_fixed
+  claim if succeeds { differ_in_withdrawal(old self, self, candidate) } else { self == old self }
+
+  if not @is_order_fixed { fail Refusal.too_early }
+  @candidates[candidate].is_withdrawn = not @is_withdrawn(candidate)
+}
+
+// Says that the juries disagree on whether this candidate has withdrawn, and on nothing else.
+pub spec fn differ_in_withdrawal(before: Jury, after: Jury, candidate: Size) -> Bool {
+  after.lanes == before.lanes
+    and after.is_order_fixed == before.is_order_fixed
+    and after.candidates.size == before.candidates.size
+    and every at, entry in before.candidates {
+      after.candidates[at]
+        == Candidate { ..entry, is_withdrawn: entry.is_withdrawn != (at == candidate) }
+    }
 }
 
 pub fn Jury.remove_candidate(edit self, candidate: Size) {

@@ -45,6 +45,32 @@ test "a late candidate joins the end of the order, unplaced" {
   expect not jury.candidates[2].is_late and jury.lanes[0].standing(3) is :unplaced
 }
 
+test "a candidate can withdraw once the order is fixed, and can be reinstated" {
+  var jury = trio()
+  expect jury.toggle_withdrawal(1) fails :too_early
+
+  jury.fix_order()
+  before = copy jury
+  jury.toggle_withdrawal(1)
+  expect jury.candidates.map(candidate => candidate.is_withdrawn) == [false, true, false]
+  jury.toggle_withdrawal(1)
+  expect jury == before
+}
+
+test "a judge has finished once all whom they're yet to place have withdrawn" {
+  var jury = trio()
+  jury.fix_order()
+  for (judge, candidate) in [(0, 0), (0, 1), (1, 0)] {
+    jury.arrange(Size(judge), Size(candidate), :to_bottom)
+  }
+
+  expect jury.unfinished_judges() == ["Ito", "Roth"]
+  jury.toggle_withdrawal(2)
+  expect jury.unfinished_judges() == ["Roth"]
+  jury.toggle_withdrawal(1)
+  expect jury.unfinished_judges().is_empty()
+}
+
 test "renaming can't swap two candidates in a fixed order, or send one to its end" {
   var jury = trio()
   jury.fix_order()

@@ -8,8 +8,9 @@ data Saved {
   candidates: List<Text>,
   late_candidates: List<Text> = [],
   is_order_fixed: Bool,
-  // The lanes use the new names.
+  // `withdrawn` and the lanes use the new names.
   renamed: List<Renaming> = [],
+  withdrawn: List<Text> = [],
   judges: List<SavedLane>,
 }
 
@@ -30,6 +31,7 @@ pub fn encode(jury: Jury) -> Text {
     renamed: jury.candidates
       .filter(entry => entry.is_renamed())
       .map(entry => Renaming { from: entry.fixed_name, to: entry.name }),
+    withdrawn: jury.candidates.filter(entry => entry.is_withdrawn).map(entry => entry.name),
     judges: jury.lanes.map(lane => SavedLane {
       name: lane.judge,
       ranking: lane.groups().map(group => jury.names(group)),
@@ -60,6 +62,8 @@ pub fn decode(bytes: [u8]) -> Jury {
   for renaming in saved.renamed { rename(edit jury, renaming) }
 
   keys = jury.candidates.map(entry => name_key(entry.name))
+  for name in saved.withdrawn { withdraw(edit jury, keys, name) }
+
   for judge, lane in saved.judges {
     jury.add_judge(lane.name) catch e { fail refused(lane.name, e) }
     for group in lane.ranking {
@@ -82,7 +86,18 @@ fn rename(edit jury: Jury, renaming: Renaming) {
   jury.rename_candidate(candidate, renaming.to) catch e { fail refused(renaming.to, e) }
 }
 
-// `keys` has the key of each candidate's name.
+// Here and below, `keys` has the key of each candidate's name.
+fn withdraw(edit jury: Jury, keys: [Text], name: Str) {
+  candidate = keys.find(name_key(name))
+    else fail Invalid { reason: "{json.quote(name)} is withdrawn, but isn't a candidate" }
+
+  if jury.is_withdrawn(candidate) {
+    fail Invalid { reason: "{json.quote(name)} is withdrawn twice" }
+  }
+
+  jury.toggle_withdrawal(candidate) catch e { fail refused(name, e) }
+}
+
 fn enter(edit jury: Jury, keys: [Text], judge: Size, name: Str, move: Move) {
   judge_name = jury.lanes[judge].judge
   candidate = keys.find(name_key(name)) else fail Invalid {

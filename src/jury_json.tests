@@ -24,6 +24,15 @@ test "so do the names that the order was fixed with" {
   expect decode(encode(jury)) == jury
 }
 
+test "so does a withdrawal, under a name that has since been corrected" {
+  var jury = jury_of("B A", 2)
+  jury.add_candidate("Zed")
+  candidate = Size(each(0..3))
+  jury.toggle_withdrawal(candidate)
+  jury.rename_candidate(candidate, "Yan")
+  expect decode(encode(jury)) == jury and jury.is_withdrawn(candidate)
+}
+
 test "so does one whose order isn't fixed" {
   var jury = Jury.new()
   jury.add_candidate("Ada")
@@ -51,6 +60,13 @@ test "a file that breaks a rule is refused, with the reason" {
   expect problem("true", `true,"renamed":[{"from":"Ada","to":"Eva"},{"from":"Ben","to":"Ada"}]`)
     == `"Ada": Another candidate has that name in the fixed tie-break order.`
   expect problem("ranking", "rankings").starts_with(`"judges[0].*": isn't known`)
+}
+
+test "so is one with a withdrawal that the chair couldn't have entered" {
+  expect problem("true", `true,"withdrawn":["ben "]`) == "none"
+  expect problem("true", `true,"withdrawn":["Eva"]`) == `"Eva" is withdrawn, but isn't a candidate`
+  expect problem("true", `true,"withdrawn":["Ben","BEN"]`) == `"BEN" is withdrawn twice`
+  expect problem("true", `false,"withdrawn":["Ben"]`).contains("Nobody can withdraw until")
 }
 
 test "a damaged file is read or refused, and never causes a panic" (at: u16, byte: u8) {
