@@ -15,11 +15,16 @@ pub data Candidate {
 
 pub fn Candidate.is_renamed(self) -> Bool { @name != @fixed_name }
 
+// How many may be offered a place, or put on the waiting list.
+pub type Quota = Size where it <= 999
+
 pub type Jury {
   // This is the tie-break order, and lanes refer to candidates by their positions in it.
   pub readonly candidates: List<Candidate> = [],
   pub readonly lanes: List<Lane> = [],
   pub readonly is_order_fixed: Bool = false,
+  pub readonly offers: Quota = 0,
+  pub readonly waiting_list: Quota = 0,
 }
   // No lane has anything in it until the tie-break order is fixed.
   claim @is_order_fixed or every lane in @lanes { lane.standings.is_empty() }
@@ -141,6 +146,8 @@ pub fn Jury.toggle_withdrawal(edit self, candidate: Size) {
 pub spec fn differ_in_withdrawal(before: Jury, after: Jury, candidate: Size) -> Bool {
   after.lanes == before.lanes
     and after.is_order_fixed == before.is_order_fixed
+    and after.offers == before.offers
+    and after.waiting_list == before.waiting_list
     and after.candidates.size == before.candidates.size
     and every at, entry in before.candidates {
       after.candidates[at]
@@ -172,6 +179,10 @@ pub fn Jury.fix_order(edit self) {
 
   @is_order_fixed = true
 }
+
+pub fn Jury.set_offers(edit self, count: Quota) { @offers = count }
+
+pub fn Jury.set_waiting_list(edit self, length: Quota) { @waiting_list = length }
 
 pub fn Jury.add_judge(edit self, typed: Str) {
   // A new judge hasn't said anything yet.

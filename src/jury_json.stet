@@ -1,6 +1,6 @@
 // A jury as it's saved. The file uses names, so that a person can read it and prepare it by hand.
 import json { Json }
-import ./jury { Jury, Refusal, name_key }
+import ./jury { Jury, Quota, Refusal, name_key }
 import ./lane { Move }
 
 data Saved {
@@ -11,6 +11,8 @@ data Saved {
   // `withdrawn` and the lanes use the new names.
   renamed: List<Renaming> = [],
   withdrawn: List<Text> = [],
+  offers: Quota = 0,
+  waiting_list: Quota = 0,
   judges: List<SavedLane>,
 }
 
@@ -32,6 +34,8 @@ pub fn encode(jury: Jury) -> Text {
       .filter(entry => entry.is_renamed())
       .map(entry => Renaming { from: entry.fixed_name, to: entry.name }),
     withdrawn: jury.candidates.filter(entry => entry.is_withdrawn).map(entry => entry.name),
+    offers: jury.offers,
+    waiting_list: jury.waiting_list,
     judges: jury.lanes.map(lane => SavedLane {
       name: lane.judge,
       ranking: lane.groups().map(group => jury.names(group)),
@@ -50,6 +54,8 @@ pub fn decode(bytes: [u8]) -> Jury {
   }
 
   var jury = Jury.new()
+  jury.set_offers(saved.offers)
+  jury.set_waiting_list(saved.waiting_list)
   for name in saved.candidates {
     jury.add_candidate(name) catch e { fail refused(name, e) }
   }

@@ -8,6 +8,8 @@ test "a file that's written by hand is read" {
     `)
   expect picture_of(jury.lanes[0]) == "D AC" and jury.lanes[0].standing(1) is :abstained
   expect jury.candidates.map(candidate => candidate.is_late) == [false, false, false, true]
+  expect (jury.offers, jury.waiting_list) == (0, 0)
+  expect not jury.candidates.any(candidate => candidate.is_withdrawn)
 }
 
 test "a jury reads back as it was" (seed: u32) {
@@ -31,6 +33,17 @@ test "so does a withdrawal, under a name that has since been corrected" {
   jury.toggle_withdrawal(candidate)
   jury.rename_candidate(candidate, "Yan")
   expect decode(encode(jury)) == jury and jury.is_withdrawn(candidate)
+}
+
+test "so do the number of offers and the length of the waiting list" (
+  offers: Quota,
+  length: Quota,
+) {
+  var jury = each(jury_of("B A", 2), Jury.new())
+  jury.set_offers(offers)
+  jury.set_waiting_list(length)
+  reopened = decode(encode(jury))
+  expect reopened == jury and (reopened.offers, reopened.waiting_list) == (offers, length)
 }
 
 test "so does one whose order isn't fixed" {
@@ -67,6 +80,11 @@ test "so is one with a withdrawal that the chair couldn't have entered" {
   expect problem("true", `true,"withdrawn":["Eva"]`) == `"Eva" is withdrawn, but isn't a candidate`
   expect problem("true", `true,"withdrawn":["Ben","BEN"]`) == `"BEN" is withdrawn twice`
   expect problem("true", `false,"withdrawn":["Ben"]`).contains("Nobody can withdraw until")
+}
+
+test "so is one with a number that's out of range" {
+  field = each("offers", "waiting_list")
+  expect problem("true", "true,\"{field}\":{each("-1", "1000", "2.5")}").contains(field)
 }
 
 test "a damaged file is read or refused, and never causes a panic" (at: u16, byte: u8) {
