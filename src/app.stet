@@ -91,11 +91,8 @@ pub fn App.step_through(edit self, shown: [Size], step: Int) {
   @candidate = shown[stepped(at, step, shown.size)]
 }
 
-// Returns every candidate, ending with those who have no place.
 pub fn App.in_ranked_order(self) -> List<Size> {
-  var shown = @sheet.ranking.places.map(place => place.candidate)
-  for candidate in 0..@jury().candidates.size { shown.push_unique(candidate) }
-  shown
+  @sheet.ranking.with_unranked(@jury().candidates.size)
 }
 
 // A third candidate replaces the second, so that the first can be compared with each in turn.

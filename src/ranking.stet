@@ -18,6 +18,13 @@ pub fn Ranking.place_of(self, candidate: Size) -> Size? {
   @places.find_where(place => place.candidate == candidate)
 }
 
+// Returns every candidate, ending with those who have no place.
+pub fn Ranking.with_unranked(self, candidate_count: Size) -> List<Size> {
+  var everyone = @places.map(place => place.candidate)
+  for candidate in 0..candidate_count { everyone.push_unique(candidate) }
+  everyone
+}
+
 pub fn rank(lanes: [Lane], candidate_count: Size) -> Ranking {
   // Every majority is taken, strongest first, and is skipped only if it would close a circle.
   claim tally.lists_majorities(
