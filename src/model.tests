@@ -159,7 +159,7 @@ test "they match on juries that are known to have the rare cases" {
   for jury in varied_juries() { expect real_count(jury, 7) == slow_count(jury, 7) }
 }
 
-fn permutations(count: Size) -> List<List<Size>> {
+pub fn permutations(count: Size) -> List<List<Size>> {
   if count == 0 { return [[]] }
   var all_orders = List<List<Size>>()
   for shorter in permutations(count - 1) {

@@ -1,6 +1,8 @@
 // Turns the ranking into offers and a waiting list.
+import ./firm
 import ./jury { Jury }
 import ./ranking { Ranking }
+import ./tie_rule
 
 // Each list is in ranking order, and ends with any who have no place, in the tie-break order.
 pub data Allocation {
@@ -28,4 +30,17 @@ pub fn allocate(jury: Jury, ranking: Ranking) -> Allocation {
     not_offered: rest.filter(candidate => not jury.is_withdrawn(candidate)),
     withdrawn: rest.filter(candidate => jury.is_withdrawn(candidate)),
   }
+}
+
+// Returns the contenders for whom the tie-break order may have decided the offer, in ranking order.
+pub fn borderline(jury: Jury, ranking: Ranking) -> List<Size> {
+  if not tie_rule.uses_in(ranking).any(use => use.is_decisive()) { return [] }
+
+  in_line = contenders(jury, ranking)
+  sure = firm.surely_above(ranking.decisions, jury.candidates.size)
+  in_line.filter(candidate => {
+    most_ahead = in_line.count(other => not sure.is_at_or_above(candidate, other))
+    fewest_ahead = in_line.count(other => sure.is_above(other, candidate))
+    fewest_ahead < jury.offers <= most_ahead
+  })
 }

@@ -1,9 +1,10 @@
 // A slow and obvious version of who gets what, written from the ticket's words.
 import random
 import ./jury { Jury, Quota }
-import ./model { Scores, lane_from, random_jury, slow_count }
+import ./model { Scores, lane_from, margin_of, permutations, random_jury, slow_count }
 import ./offers { Allocation }
 import ./samples { jury_with }
+import ./tally { Majority }
 
 // All that the offers depend on.
 pub data Audition {
@@ -63,4 +64,41 @@ pub fn Audition.slow_allocation(self) -> Allocation {
   }
 
   expected
+}
+
+// Returns `from`, and all whom a chain of these majorities leads down to. They may form circles.
+fn reached(majorities: [Majority], from: Size) -> List<Size> {
+  var found: List<Size> = [from]
+  loop {
+    next = majorities.first_where(won => found.has(won.winner) and not found.has(won.loser))
+      else return found
+    found.push(next.loser)
+  }
+}
+
+pub fn Audition.slow_borderline(self) -> List<Size> {
+  counted = slow_count(@scores, @count)
+  majorities = counted.decisions.map(decision => decision.majority)
+  firm = majorities.filter(won => {
+    as_strong = majorities.filter(other => margin_of(other) >= margin_of(won))
+    not reached(as_strong, won.loser).has(won.winner)
+  })
+
+  contenders = @ranked().filter(candidate => not @withdrawn.has(candidate))
+  contenders.filter(candidate => {
+    others = contenders.filter(other => other != candidate)
+    remaining = others.filter(other => not reached(firm, candidate).has(other))
+    above = others.filter(other => reached(firm, other).has(candidate))
+    made_no_difference = counted.uses.all(((_, is_decisive)) => not is_decisive)
+    not (remaining.size < @offers or above.size >= @offers or made_no_difference)
+  })
+}
+
+// Counts the jury again under every tie-break order, and returns who is offered a place in each.
+pub fn Audition.offered_in_every_order(self) -> List<List<Size>> {
+  permutations(@count).map(redrawn => {
+    other = slow_count(@scores.map(given => redrawn.map(candidate => given[candidate])), @count)
+    ranked = other.places.map(place => redrawn[place.candidate])
+    copy ranked.filter(candidate => not @withdrawn.has(candidate)).first_items(@offers)
+  })
 }

@@ -1,4 +1,4 @@
-// Who has to stand above whom, given the majorities that have been accepted so far.
+// Who has to stand above whom, given the majorities that have been added so far.
 
 pub type Precedence { pub readonly size: Size, rows: List<List<Bool>> }
   claim @rows.size == @size and every row in @rows { row.size == @size }
@@ -14,13 +14,16 @@ pub fn Precedence.is_above(self, a: Size, b: Size) -> Bool { @rows[a][b] }
 
 pub fn Precedence.is_at_or_above(self, a: Size, b: Size) -> Bool { a == b or @is_above(a, b) }
 
-// Says that there are no circles, and that whoever is above someone is above all who are below
-// them.
+// Says that whoever is above someone is above all who are below them.
+pub spec fn Precedence.is_transitive(self) -> Bool {
+  every a in 0..@size, b in 0..@size, c in 0..@size {
+    if @is_above(a, b) and @is_above(b, c) { @is_above(a, c) }
+  }
+}
+
+// Says that there are no circles either.
 pub spec fn Precedence.is_consistent(self) -> Bool {
-  (every a in 0..@size { not @is_above(a, a) })
-    and every a in 0..@size, b in 0..@size, c in 0..@size {
-      if @is_above(a, b) and @is_above(b, c) { @is_above(a, c) }
-    }
+  @is_transitive() and every a in 0..@size { not @is_above(a, a) }
 }
 
 // Returns one of these candidates who has none of the others above them. There always is one.
@@ -39,7 +42,7 @@ pub spec fn Precedence.highest(self, candidates: [Size]) -> Size {
 // Puts the winner and all who are above them over the loser and all who are below them.
 pub fn Precedence.add(edit self, winner: Size, loser: Size) {
   proved require winner < @size and loser < @size
-  proved require @is_consistent() and not @is_at_or_above(loser, winner)
+  proved require @is_transitive()
 
   claim @size == old @size
   claim every a in 0..@size, b in 0..@size {
@@ -48,7 +51,10 @@ pub fn Precedence.add(edit self, winner: Size, loser: Size) {
         or (old self).is_at_or_above(a, winner) and (old self).is_at_or_above(loser, b))
   }
 
-  claim @is_consistent()
+  claim @is_transitive()
+  claim if (old self).is_consistent() and not (old self).is_at_or_above(loser, winner) {
+    @is_consistent()
+  }
 
   if @is_above(winner, loser) { return }
 
