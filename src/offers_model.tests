@@ -3,6 +3,7 @@ import random
 import ./jury { Jury, Quota }
 import ./model { Scores, lane_from, margin_of, permutations, random_jury, slow_count }
 import ./offers { Allocation }
+import ./phrases { listed, name }
 import ./samples { jury_with }
 import ./tally { Majority }
 
@@ -101,4 +102,42 @@ pub fn Audition.offered_in_every_order(self) -> List<List<Size>> {
     ranked = other.places.map(place => redrawn[place.candidate])
     copy ranked.filter(candidate => not @withdrawn.has(candidate)).first_items(@offers)
   })
+}
+
+// Returns what the chair should be told, with each number a space ahead of its name.
+pub fn Audition.slow_lines(self) -> List<Text> {
+  (ranked, groups, borderline) = (@ranked(), @slow_allocation(), @slow_borderline())
+  verdict: Text = if ranked.is_empty() {
+    "Nobody has been ranked yet."
+  } else if borderline.is_empty() {
+    "Every tie-break order gives these offers."
+  } else {
+    names = listed(borderline.map(candidate => name(candidate)))
+    "The tie-break order may have decided the offers among {names}."
+  }
+
+  [verdict]
+    + @group_lines("Offered ({groups.offered.size} of {@offers})", groups.offered, has_notes: true)
+    + @group_lines(
+      "Waiting list ({groups.waiting.size} of {@waiting_list})",
+      groups.waiting,
+      has_notes: true,
+    )
+    + @group_lines("Not offered", groups.not_offered, has_notes: false)
+    + @group_lines("Withdrawn", groups.withdrawn, has_notes: false)
+}
+
+fn Audition.group_lines(self, title: Str, members: [Size], has_notes: Bool) -> List<Text> {
+  if members.is_empty() { return [] }
+
+  var lines: List<Text> = [title]
+  for candidate in members {
+    number = if @ranked().find(candidate) is some(at) { "{at + 1} " } else { "" }
+    ranked_by = @scores.count(given => given[candidate] is not none)
+    is_noted = has_notes and ranked_by <= @scores.size - ranked_by
+    note = if is_noted { " (ranked by {ranked_by} of {@scores.size} judges)" } else { "" }
+    lines.push("{number}{name(candidate)}{note}")
+  }
+
+  lines
 }

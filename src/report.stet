@@ -93,12 +93,9 @@ fn order_lines(jury: Jury, ranking: Ranking) -> List<Text> {
 
 // Says in a few lines how far the ranking can be relied on.
 pub fn summary(jury: Jury, ranking: Ranking) -> List<Text> {
-  first = ranking.places.first()?.candidate else return ["Nobody has been ranked yet."]
+  first = ranking.places.first()?.candidate else return [wording.nobody_ranked]
   var lines = List<Text>()
-  unfinished = jury.unfinished_judges()
-  if not unfinished.is_empty() {
-    lines.push("PROVISIONAL: some candidates are yet to be placed by {wording.list(unfinished)}.")
-  }
+  if wording.provisional(jury) is some(line) { lines.push(line) }
 
   if ranking.places[1..].all(rival => tally.beats(jury.lanes, first, rival.candidate)) {
     lines.push("{jury.name(first)} beats every rival head to head.")

@@ -1,6 +1,14 @@
-// Phrases that the explanations and the report share.
+// Phrases that the explanations, the offers and the report share.
 import ./jury { Jury }
 import ./tally { Majority }
+
+pub const nobody_ranked = "Nobody has been ranked yet."
+
+pub fn provisional(jury: Jury) -> Text? {
+  unfinished = jury.unfinished_judges()
+  if unfinished.is_empty() { return none }
+  "PROVISIONAL: some candidates are yet to be placed by {list(unfinished)}."
+}
 
 // Takes a position in the ranking, so 0 is "1st".
 pub fn place(at: Size) -> Text {
