@@ -1,5 +1,6 @@
 // The state of the interface, and what the chair can do to it. This module knows nothing about the
 // terminal.
+import ./announcement { Announcement }
 import ./jury { Jury, Refusal }
 import ./report
 import ./worksheet { Worksheet }
@@ -10,6 +11,7 @@ pub table Screen | key: Char | title: Str {
   places         | '3'       | "Ranking"
   pairs          | '4'       | "Pairs"
   reasoning      | '5'       | "Reasoning"
+  offers         | '6'       | "Offers"
 }
 
 pub type Role = candidate | judge
@@ -23,6 +25,8 @@ pub type App {
   pub readonly screen: Screen,
   // The report is too slow to write for every frame. This is empty unless its screen is open.
   pub readonly report_lines: Frozen<List<ReportLine>> = Frozen.of([]),
+  // The same goes for the offers.
+  pub readonly announcement: Frozen<Announcement> = Frozen.of(Announcement {}),
   // The cursor is on one candidate and one judge. Each is 0 while there are none.
   pub candidate: Size = 0,
   pub judge: Size = 0,
@@ -39,8 +43,9 @@ pub type App {
   // Why the work isn't on the disk. This stays on the screen until a save succeeds.
   pub save_problem: Text? = none,
 }
-  // The report on show is never out of date.
+  // The report and the offers on show are never out of date.
   claim @report_lines == Frozen.of(lines_to_show(@screen, @sheet))
+  claim @announcement == Frozen.of(offers_to_show(@screen, @sheet))
 
 pub fn App.new(take jury: Jury) -> App {
   screen: Screen = if jury.is_order_fixed { :lanes } else { :roster }
@@ -57,6 +62,7 @@ pub fn App.change(edit self, action: fn(edit Jury) fails Refusal) -> Bool {
   }
 
   @report_lines = Frozen.of(lines_to_show(@screen, @sheet))
+  @announcement = Frozen.of(offers_to_show(@screen, @sheet))
   @keep_cursor_in_range()
   true
 }
@@ -64,12 +70,14 @@ pub fn App.change(edit self, action: fn(edit Jury) fails Refusal) -> Bool {
 pub fn App.undo(edit self) {
   @notice = if @sheet.undo() { "Undone." } else { "There's nothing to undo." }
   @report_lines = Frozen.of(lines_to_show(@screen, @sheet))
+  @announcement = Frozen.of(offers_to_show(@screen, @sheet))
   @keep_cursor_in_range()
 }
 
 pub fn App.open(edit self, screen: Screen) {
   @screen = screen
   @report_lines = Frozen.of(lines_to_show(@screen, @sheet))
+  @announcement = Frozen.of(offers_to_show(@screen, @sheet))
 }
 
 fn lines_to_show(screen: Screen, sheet: Worksheet) -> List<ReportLine> {
@@ -83,6 +91,14 @@ fn lines_to_show(screen: Screen, sheet: Worksheet) -> List<ReportLine> {
   }
 
   lines
+}
+
+fn offers_to_show(screen: Screen, sheet: Worksheet) -> Announcement {
+  if screen is :offers {
+    Announcement.new(sheet.jury.value, sheet.ranking)
+  } else {
+    Announcement {}
+  }
 }
 
 // Moves the cursor through all of the candidates, in the order that a screen shows them.

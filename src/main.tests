@@ -484,12 +484,12 @@ test "the question takes every key on every screen, and leaves the screen as it 
   on_a_machine(() => {
     program = start_with_sample_saved()
     noted = add_note(note)
-    before = after(program, "3\r{each("1", "2", "3", "4", "5")}j")
+    before = after(program, "3\r{each("1", "2", "3", "4", "5", "6")}j")
     jury = read_file("jury.json")
     asking = after(program, "s")
     expect asking.contains(question)
 
-    others = "\r qsuaxrdfpYNJKhjkl=12345\t\x7f\x1b[A\x1b[B\x1b[6~\x1b[6~\x1b[200~y\x1b[201~"
+    others = "\r qsuaxrdfpYNJKhjkl=123456\t\x7f\x1b[A\x1b[B\x1b[6~\x1b[6~\x1b[200~y\x1b[201~"
     expect after(program, others) == asking
 
     // Any key clears the notice.

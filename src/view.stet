@@ -4,6 +4,7 @@ import extra/term_ui as ui
 import extra/tui { Run, Style }
 import ./app { App, Screen }
 import ./screens/lanes
+import ./screens/offers
 import ./screens/pairs
 import ./screens/places
 import ./screens/reasoning
@@ -28,6 +29,7 @@ pub fn show(edit app: App) {
     :places => places.show(edit app)
     :pairs => pairs.show(edit app)
     :reasoning => reasoning.show(app)
+    :offers => offers.show(edit app)
   }
 
   for screen in Screen.all {
@@ -60,7 +62,7 @@ pub fn ask_to_replace(file_name: Str) -> Bool? {
 }
 
 fn header(app: App) {
-  var runs: List<Run> = [Run { text: "The Jury's Ranking ", style: Style { bold: true } }]
+  var runs: List<Run> = [Run { text: "The Jury's Ranking", style: Style { bold: true } }]
   for screen in Screen.all {
     style = if screen == app.screen { Style { ..widgets.accent, reverse: true } } else { Style {} }
     runs.push(Run { text: " {screen.key} {screen.title} ", style })

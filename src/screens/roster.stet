@@ -34,9 +34,10 @@ fn hints(app: App) -> List<(Str, Str)> {
 fn candidate_rows(app: App) -> List<Row> {
   var rows = List<Row>()
   for at, candidate in app.jury().candidates {
+    withdrawn = if candidate.is_withdrawn { " (withdrawn)" } else { "" }
     late = if candidate.is_late { " (added late)" } else { "" }
     renamed = if candidate.is_renamed() { " (was {candidate.fixed_name})" } else { "" }
-    text = "{"{at + 1}".pad_start(3)} {candidate.name}{late}{renamed}"
+    text = "{"{at + 1}".pad_start(3)} {candidate.name}{withdrawn}{late}{renamed}"
     rows.push(Row { text, has_cursor: at == app.candidate })
   }
 
@@ -102,7 +103,8 @@ fn move_candidate(edit app: App, step: Int) {
 
 fn remove(edit app: App, name: Str) {
   if app.role is :candidate and app.jury().is_order_fixed {
-    app.notice = "The order is fixed. To withdraw {name}, press x on them in every lane."
+    verb = if app.jury().is_withdrawn(app.candidate) { "reinstate" } else { "withdraw" }
+    app.notice = "The order is fixed. To {verb} {name}, press x on the Offers screen (6)."
     return
   }
 

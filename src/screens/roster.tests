@@ -51,7 +51,9 @@ test "a candidate who is renamed in a fixed order keeps their old name from ever
 
 test "removing a candidate from a fixed order says what to do instead" {
   var chair = Chair.new(Jury.new())
-  expect chair.press("aAda\r\rfyx").contains("To withdraw Ada, press x on them in every lane.")
+  expect chair.press("aAda\r\rfyx").contains("To withdraw Ada, press x on the Offers screen (6).")
+  expect chair.press("6x1").contains("1 Ada (withdrawn)")
+  expect chair.press("x").contains("To reinstate Ada, press x on the Offers screen (6).")
 }
 
 test "a long list scrolls to the cursor" {
