@@ -18,6 +18,12 @@ pub type Role = candidate | judge
 
 pub type Dialog = add_name | rename | confirm_fixing
 
+// The two numbers that the Offers screen asks for.
+pub table Number | title: Str {
+  offers         | "Number of offers"
+  waiting_list   | "Length of the waiting list"
+}
+
 pub data ReportLine { text: Text, is_title: Bool = false }
 
 pub type App {
@@ -38,6 +44,8 @@ pub type App {
   pub selected: List<Size> = [],
   pub dialog: Dialog? = none,
   pub typed_name: Text = "",
+  pub asking_for: Number? = none,
+  pub typed_number: Text = "",
   // What the last key led to, if that needs saying.
   pub notice: Text = "",
   // Why the work isn't on the disk. This stays on the screen until a save succeeds.

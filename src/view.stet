@@ -46,6 +46,7 @@ pub fn show(edit app: App) {
   }
 
   roster.show_dialog(edit app)
+  offers.show_dialog(edit app)
 }
 
 // Draws the question over the screen. Returns none until the chair has said yes or no.

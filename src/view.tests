@@ -10,6 +10,7 @@ import ./screens/chair { Chair }
 const any_keys: List<Text> = [
   "1", "2", "2", "3", "4", "5", "h", "j", "j", "k", "l", "J", "K", "\r", "\r", "=", "x", "u", "d",
   "n", "p", "\x7f", "\x1b", "\x1b[5~", "\x1b[6~", "fy", "aZed\r\r", "aYan\r\r", "a", "r", "6", "6x",
+  "6o2\r", "6w1\r", "o",
 ]
 
 test "no keys cause a panic, change a fixed order, or make a jury that can't be read back" (
@@ -67,7 +68,9 @@ test "no renaming moves a name in a fixed order, even over several runs" (seed: 
 
 test "every screen can be drawn at any size" (columns: u8, rows: u8) {
   var chair = Chair.new(jury_of("A B C, B C A/D, CA B, H G F E", 8), (Int(columns), Int(rows)))
-  for keys in ["1", "a", "\x1b", "2jl", "3\rj\r", "4jl", "5n", "6jx"] { _ = chair.press(keys) }
+  for keys in ["1", "a", "\x1b", "2jl", "3\rj\r", "4jl", "5n", "6jx", "o1\rw"] {
+    _ = chair.press(keys)
+  }
 }
 
 test "undo can't swap two late candidates once the tie rule has chosen between them" {

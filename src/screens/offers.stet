@@ -1,7 +1,9 @@
 // The screen that says who is offered a place and who waits, and where candidates withdraw.
+import unicode
 import extra/term_ui as ui
 import extra/tui { Style }
-import /src/app { App }
+import /src/app { App, Number }
+import /src/jury { Quota }
 import ./widgets { Row }
 
 pub fn show(edit app: App) {
@@ -15,7 +17,12 @@ pub fn show(edit app: App) {
     widgets.row_panel("{offers}, and a waiting list of {app.jury().waiting_list}", rows(app), true)
   })
 
-  widgets.key_hints([("x", "withdraw or reinstate"), ("PgUp PgDn", "scroll")])
+  widgets.key_hints([
+    ("o", "offers"),
+    ("w", "waiting list"),
+    ("x", "withdraw or reinstate"),
+    ("PgUp PgDn", "scroll"),
+  ])
   handle_keys(edit app)
 }
 
@@ -36,6 +43,9 @@ fn rows(app: App) -> List<Row> {
 }
 
 fn handle_keys(edit app: App) {
+  if ui.is_pressed(:char('o')) { (app.asking_for, app.typed_number) = (:offers, "") }
+  if ui.is_pressed(:char('w')) { (app.asking_for, app.typed_number) = (:waiting_list, "") }
+
   shown = app.announcement.groups.flat_map(group => group.entries.map(entry => entry.candidate))
   if widgets.arrow_step() is some(step) and not shown.is_empty() { app.step_through(shown, step) }
 
@@ -45,3 +55,34 @@ fn handle_keys(edit app: App) {
     _ = app.change(jury => jury.toggle_withdrawal(candidate))
   }
 }
+
+pub fn show_dialog(edit app: App) {
+  asked = app.asking_for else return
+  ui.dialog("number", asked.title, () => {
+    if ui.text_input(
+      "number",
+      edit app.typed_number,
+      placeholder: "Type it and Enter, or Esc to cancel",
+    ) {
+      submit_number(edit app, asked)
+    }
+
+    if ui.is_pressed(:escape) { app.asking_for = none }
+  })
+}
+
+// After a refusal, the dialog stays open, and is emptied for another try.
+fn submit_number(edit app: App, asked: Number) {
+  number = parse_quota(replace(edit app.typed_number, "")) else {
+    app.notice = "Type a whole number from 0 to 999."
+    return
+  }
+
+  app.asking_for = none
+  _ = app.change(jury => match asked {
+    :offers => jury.set_offers(number)
+    :waiting_list => jury.set_waiting_list(number)
+  })
+}
+
+fn parse_quota(typed: Str) -> Quota? { Quota.of(try unicode.trim(typed).parse_digits(10)) }

@@ -80,3 +80,36 @@ test "a long list of the borderline scrolls, and leaves room for the groups" {
   expect listed(screen)[..2] == ["Offered (1 of 1)", "1 Player 1"]
   expect summary(chair.press("\x1b[6~".repeat(3))).ends_with("Player 99 and Player 100.")
 }
+
+fn Chair.numbers(self) -> (Size, Size) { (@app.jury().offers, @app.jury().waiting_list) }
+
+test "o and w set the numbers, even before the order is fixed, and that can be undone" {
+  var chair = Chair.new(each(jury_of("A B C", 3), Jury.new()))
+  expect chair.press("6").contains("0 offers, and a waiting list of 0")
+  expect chair.press("o").contains("Number of offers")
+  expect chair.press("1\rw").contains("Length of the waiting list")
+  expect chair.press("999\r").contains("1 offer, and a waiting list of 999")
+  expect chair.press("o 020 \r").contains("20 offers, and a waiting list of 999")
+  expect chair.press("uu").contains("1 offer, and a waiting list of 0")
+}
+
+test "anything but a whole number from 0 to 999 is refused, and another can be tried" {
+  var chair = Chair.new(jury_of("A B C", 3))
+  key = each("o", "w")
+  _ = chair.press("6o2\rw2\r{key}")
+  for typed in ["-1", "1000", "2.5", "two", "", " ", "+3", "1 2", "1e2", "0x1", "9".repeat(30)] {
+    expect chair.press("{typed}\r").contains("Type a whole number from 0 to 999.")
+    expect chair.numbers() == (2, 2)
+  }
+
+  _ = chair.press("0\r")
+  expect chair.numbers() == if key == "o" { (0, 2) } else { (2, 0) }
+}
+
+test "what's typed for a number isn't taken for keys, and Esc leaves it as it was" {
+  var chair = Chair.new(jury_of("A B C", 3))
+  before = chair.press("6o2\r")
+  expect chair.press("{each("o", "w")}123uxq45").contains("123uxq45")
+  expect chair.press("\x1b") == before
+  expect chair.press("o3\r").contains("Offered (3 of 3)")
+}
