@@ -489,7 +489,7 @@ test "the question takes every key on every screen, and leaves the screen as it 
     asking = after(program, "s")
     expect asking.contains(question)
 
-    others = "\r qsuaxrdfpYNJKhjkl=123456\t\x7f\x1b[A\x1b[B\x1b[6~\x1b[6~\x1b[200~y\x1b[201~"
+    others = "\r qsuaxrdfpowYNJKhjkl=123456\t\x7f\x1b[A\x1b[B\x1b[6~\x1b[6~\x1b[200~y\x1b[201~"
     expect after(program, others) == asking
 
     // Any key clears the notice.

@@ -1,4 +1,5 @@
 // The ranking with all of its reasoning, in enough detail to check it by hand.
+import ./announcement { Announcement }
 import ./decisions { Decision, Verdict }
 import ./explanation
 import ./grounds { Wins }
@@ -20,6 +21,7 @@ const tie_rule_text = "Of majorities with equal margins, the one whose winner is
 
 table Topic    | title: Str {
   order        | "THE JURY'S RANKING"
+  offers       | "OFFERS"
   circles      | "CIRCLES"
   tie_rule     | "THE TIE RULE"
   neighbors    | "WHY EACH IS ABOVE THE NEXT"
@@ -30,12 +32,19 @@ table Topic    | title: Str {
 pub data Section { title: Text, lines: List<Text> }
 
 pub fn sections(jury: Jury, ranking: Ranking) -> List<Section> {
-  Topic.all.map(topic => Section { title: topic.title, lines: lines_on(topic, jury, ranking) })
+  Topic.all
+    .filter(topic => topic is not :offers or has_offers_section(jury))
+    .map(topic => Section { title: topic.title, lines: lines_on(topic, jury, ranking) })
+}
+
+fn has_offers_section(jury: Jury) -> Bool {
+  jury.offers > 0 or jury.waiting_list > 0 or jury.candidates.any(entry => entry.is_withdrawn)
 }
 
 fn lines_on(topic: Topic, jury: Jury, ranking: Ranking) -> List<Text> {
   match topic {
     :order => order_lines(jury, ranking) + [""] + summary(jury, ranking)
+    :offers => offer_lines(Announcement.new(jury, ranking))
     :circles => circle_lines(jury, ranking)
     :tie_rule => tie_rule_lines(jury, ranking)
     :neighbors => neighbor_lines(jury, ranking)
@@ -52,10 +61,11 @@ pub fn as_text(jury: Jury, ranking: Ranking) -> Text {
   pages.join("\n\n") + "\n"
 }
 
-// Another document may well begin with the same title, so this looks for every section.
+// Another document may well begin with the same title, so this looks for every section that a
+// report always has.
 pub fn is_report(bytes: [u8]) -> Bool {
   bytes.starts_with(underlined(Topic.order.title))
-    and Topic.all.all(topic => bytes.contains(underlined(topic.title)))
+    and Topic.all.all(topic => topic is :offers or bytes.contains(underlined(topic.title)))
 }
 
 fn underlined(title: Str) -> Text { "{title}\n{"=".repeat(title.size)}" }
@@ -112,6 +122,19 @@ pub fn summary(jury: Jury, ranking: Ranking) -> List<Text> {
     lines.push("Places without a mark may also depend on the tie-break order.")
   } else {
     lines.push("Every tie-break order gives this ranking.")
+  }
+
+  lines
+}
+
+fn offer_lines(offers: Announcement) -> List<Text> {
+  var lines = copy offers.lines
+  for group in offers.groups {
+    lines += ["", group.title]
+    for entry in group.entries {
+      number = entry.place.map(at => "{at + 1}. ") else ""
+      lines.push("  {number}{entry.text}")
+    }
   }
 
   lines

@@ -2,6 +2,7 @@ import ./model {
   CandidateCount, Expected, Scores, another_order_differs, lane_from, margin_of, random_jury,
   slow_count, varied_juries, votes,
 }
+import ./offers_model { random_audition }
 import ./phrases { any_order, level_pair, listed, may_depend, name, ordinals, read_chain, score }
 import ./ranking { rank }
 import ./samples { jury_of, jury_with }
@@ -223,4 +224,36 @@ test "each line of the report says what the slow model does" (seed: u32, count: 
 
 test "that goes for the rare cases too" {
   for scores in varied_juries() { check_report(scores, 7) }
+}
+
+test "either number or a withdrawal adds the OFFERS section, and it's a report either way" {
+  var jury = jury_of("A B", 2)
+  expect is_report(text_of(jury)) and not text_of(jury).contains("OFFERS")
+  match each(0..3) {
+    0 => jury.set_offers(1)
+    1 => jury.set_waiting_list(1)
+    else => jury.toggle_withdrawal(1)
+  }
+
+  expect is_report(text_of(jury)) and text_of(jury).contains("\n\nOFFERS\n======\n")
+}
+
+test "it comes second, says what the slow model does, and changes no other section" (
+  seed: u32,
+  count: CandidateCount,
+) {
+  audition = random_audition(seed, count)
+  (jury, plain) =
+    (audition.jury(), jury_with(audition.scores.map(given => lane_from(given)), count))
+  var parts = sections(jury, rank(jury.lanes, count))
+  if audition.offers > 0 or audition.waiting_list > 0 or not audition.withdrawn.is_empty() {
+    added = parts.remove(1)
+    expect added.title == "OFFERS"
+    expect added.lines
+        .filter(line => not line.is_empty())
+        .map(line => line.trim().replace(". ", " "))
+      == audition.slow_lines()
+  }
+
+  expect parts == sections(plain, rank(plain.lanes, count))
 }
