@@ -1,6 +1,6 @@
 #!/usr/bin/env python3
 """Runs a jury far larger than any audition through the built program, $PROGRAM, on a
-pseudo-terminal, and checks the ranking that it saves against a count made here."""
+pseudo-terminal, and checks the ranking and the offers that it saves against a count made here."""
 import fcntl
 import json
 import os
@@ -15,6 +15,7 @@ import time
 
 CANDIDATES = int(sys.argv[1]) if len(sys.argv) > 1 else 200
 JUDGES = 15
+OFFERS = min(CANDIDATES // 4, 999)
 
 
 def random_lane(rng):
@@ -83,6 +84,11 @@ press(b"", b"Combined")
 press(b"\x7fu", b"Undone")
 press(b"3\rjjj\r", b"beats")
 press(b"4", b"circle")
+press(b"6", b"reinstate")
+# Only what has changed is drawn, so Ctrl-L asks for the whole screen.
+press(b"o%d\r\x0c" % OFFERS, b"%d offers" % OFFERS)
+press(b"w999\r\x0c", b"list of 999")
+press(b"x1", b"(withdrawn)")
 press(b"5", b"section")
 press(b"s", b"final")
 
@@ -95,5 +101,17 @@ except OSError:
 assert program.wait() == 0
 
 with open("results/ranking.txt") as file:
-    order = [int(number) for number in re.findall(r"^\d+\. C(\d+)", file.read(), re.MULTILINE)]
+    report = file.read()
+order = [int(number) for number in re.findall(r"^\d+\. C(\d+)", report, re.MULTILINE)]
 assert order == ranked_pairs(lanes), order
+
+
+def group(title):
+    rows = re.search(rf"^{title}.*\n((?:  .*\n)+)", report, re.MULTILINE)[1]
+    return [int(number) for number in re.findall(r"C(\d+)", rows)]
+
+
+[leaver] = group("Withdrawn")
+contenders = [c for c in order if c != leaver]
+assert group("Offered") == contenders[:OFFERS]
+assert group("Waiting list") == contenders[OFFERS : OFFERS + 999]
