@@ -31,6 +31,12 @@ pub spec fn skips_only_circles(decisions: [Decision]) -> Bool {
   }
 }
 
+pub spec fn is_strongest_first(decisions: [Decision]) -> Bool {
+  every i in 0..decisions.size, j in 0..i {
+    decisions[j].majority.margin() >= decisions[i].majority.margin()
+  }
+}
+
 // Returns the decisions on the majorities whose margins are wider than this.
 pub spec fn stronger_than(decisions: [Decision], margin: Int) -> [Decision] {
   decisions.filter(decision => decision.majority.margin() > margin)

@@ -2,7 +2,8 @@
 part proofs/tie_rule
 
 import ./decisions {
-  Decision, blames_rightly, is_outweighed, leads, skips_only_circles, stronger_than,
+  Decision, blames_rightly, is_outweighed, is_strongest_first, leads, skips_only_circles,
+  stronger_than,
 }
 import ./lane { Lane }
 import ./ranking { Ranking, rank }
@@ -105,12 +106,6 @@ spec fn comes_before(a: Use, b: Use) -> Bool {
 
 spec fn with_margin(decisions: [Decision], margin: Int) -> [Decision] {
   decisions.filter(decision => decision.majority.margin() == margin)
-}
-
-spec fn is_strongest_first(decisions: [Decision]) -> Bool {
-  every i in 0..decisions.size, j in 0..i {
-    decisions[j].majority.margin() >= decisions[i].majority.margin()
-  }
 }
 
 // Returns whether the rule decided something here that another rule could have decided otherwise.
