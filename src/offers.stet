@@ -1,8 +1,11 @@
 // Turns the ranking into offers and a waiting list.
-import ./firm
-import ./jury { Jury }
-import ./ranking { Ranking }
-import ./tie_rule
+part proofs/offers
+
+import ./decisions { is_strongest_first }
+import ./firm { is_surely_above }
+import ./jury { Jury, differ_in_withdrawal }
+import ./ranking { Place, Ranking, has_no_repeats, has_place, rank }
+import ./tie_rule { uses_in }
 
 // Each list is in ranking order, and ends with any who have no place, in the tie-break order.
 pub data Allocation {
@@ -12,12 +15,28 @@ pub data Allocation {
   withdrawn: List<Size>,
 }
 
-// Returns those who are ranked and haven't withdrawn, in ranking order.
-pub fn contenders(jury: Jury, ranking: Ranking) -> List<Size> {
+pub spec fn has_withdrawn(jury: Jury, candidate: Size) -> Bool {
+  candidate < jury.candidates.size and jury.candidates[candidate].is_withdrawn
+}
+
+// The contenders are those who are ranked and haven't withdrawn. They're in ranking order.
+pub spec fn contenders_in(jury: Jury, places: [Place]) -> [Size] {
+  places.map(place => place.candidate).filter(candidate => not has_withdrawn(jury, candidate))
+}
+
+fn contenders(jury: Jury, ranking: Ranking) -> List<Size> {
+  claim result == contenders_in(jury, ranking.places)
+
   ranking.places.map(place => place.candidate).filter(candidate => not jury.is_withdrawn(candidate))
 }
 
 pub fn allocate(jury: Jury, ranking: Ranking) -> Allocation {
+  // The first contenders get the offers, and the next make up the waiting list.
+  spec everyone = contenders_in(jury, ranking.places)
+  claim result.offered.size == min(jury.offers, everyone.size)
+  claim result.waiting.size == min(jury.waiting_list, everyone.size - result.offered.size)
+  claim (result.offered + result.waiting).is_prefix_of(everyone)
+
   in_line = contenders(jury, ranking)
   offered = in_line.first_items(jury.offers)
   waiting = in_line[offered.size..].first_items(jury.waiting_list)
@@ -32,9 +51,67 @@ pub fn allocate(jury: Jury, ranking: Ranking) -> Allocation {
   }
 }
 
+// An offer is better than the waiting list, and that's better than neither.
+spec fn prospects(allocation: Allocation, candidate: Size) -> Int {
+  if allocation.offered.has(candidate) { return 2 }
+  if allocation.waiting.has(candidate) { 1 } else { 0 }
+}
+
+// Nobody does better than a contender who is ranked above them, and only contenders get anything.
+pub proof fn nobody_is_passed_over(jury: Jury) {
+  claim if rank(jury.lanes, jury.candidates.size) returns ranking {
+    if allocate(jury, ranking) returns found {
+      (every i in 0..ranking.places.size, j in i..ranking.places.size {
+        has_withdrawn(jury, ranking.places[i].candidate)
+          or prospects(found, ranking.places[i].candidate)
+            >= prospects(found, ranking.places[j].candidate)
+      })
+        and every candidate: Size {
+          prospects(found, candidate) == 0
+            or has_place(ranking.places, candidate) and not has_withdrawn(jury, candidate)
+        }
+    }
+  }
+
+  if rank(jury.lanes, jury.candidates.size) returns ranking {
+    if allocate(jury, ranking) returns found {
+      prospects_follow_count(jury, ranking.places, found)
+      prove every i in 0..ranking.places.size, j in i..ranking.places.size {
+        ahead_of(jury, ranking.places, i) <= ahead_of(jury, ranking.places, j)
+      }
+    }
+  }
+}
+
+pub proof fn withdrawal_harms_nobody_else(before: Jury, after: Jury, leaver: Size) {
+  require differ_in_withdrawal(before, after, leaver) and not has_withdrawn(before, leaver)
+
+  claim if rank(before.lanes, before.candidates.size) returns ranking {
+    rank(after.lanes, after.candidates.size) == ranking
+  }
+
+  claim if rank(before.lanes, before.candidates.size) returns ranking {
+    if allocate(before, ranking) returns had and allocate(after, ranking) returns has {
+      every other: Size {
+        other == leaver or prospects(has, other) >= prospects(had, other)
+      }
+    }
+  }
+
+  if rank(before.lanes, before.candidates.size) returns ranking {
+    if allocate(before, ranking) returns had and allocate(after, ranking) returns has {
+      prospects_follow_count(before, ranking.places, had)
+      prospects_follow_count(after, ranking.places, has)
+      prove every at in 0..ranking.places.size {
+        ahead_of(after, ranking.places, at) <= ahead_of(before, ranking.places, at)
+      }
+    }
+  }
+}
+
 // Returns the contenders for whom the tie-break order may have decided the offer, in ranking order.
 pub fn borderline(jury: Jury, ranking: Ranking) -> List<Size> {
-  if not tie_rule.uses_in(ranking).any(use => use.is_decisive()) { return [] }
+  if not uses_in(ranking).any(use => use.is_decisive()) { return [] }
 
   in_line = contenders(jury, ranking)
   sure = firm.surely_above(ranking.decisions, jury.candidates.size)
