@@ -1,7 +1,7 @@
 // Turns the ranking into offers and a waiting list.
 part proofs/offers
 
-import ./decisions { is_strongest_first }
+import ./decisions { Decision, is_strongest_first }
 import ./firm { is_surely_above }
 import ./jury { Jury, differ_in_withdrawal }
 import ./ranking { Place, Ranking, has_no_repeats, has_place, rank }
@@ -26,6 +26,7 @@ pub spec fn contenders_in(jury: Jury, places: [Place]) -> [Size] {
 
 fn contenders(jury: Jury, ranking: Ranking) -> List<Size> {
   claim result == contenders_in(jury, ranking.places)
+  claim every candidate in result { candidate < jury.candidates.size }
 
   ranking.places.map(place => place.candidate).filter(candidate => not jury.is_withdrawn(candidate))
 }
@@ -109,15 +110,53 @@ pub proof fn withdrawal_harms_nobody_else(before: Jury, after: Jury, leaver: Siz
   }
 }
 
+// Says that the firm majorities neither keep this contender among those who get the offers, nor
+// keep them out.
+pub spec fn is_in_doubt(
+  decisions: [Decision],
+  everyone: [Size],
+  offers: Int,
+  candidate: Size,
+) -> Bool {
+  everyone.count(other => other != candidate and not is_surely_above(decisions, candidate, other))
+      >= offers
+    and everyone.count(other => is_surely_above(decisions, other, candidate)) < offers
+}
+
 // Returns the contenders for whom the tie-break order may have decided the offer, in ranking order.
 pub fn borderline(jury: Jury, ranking: Ranking) -> List<Size> {
+  spec everyone = contenders_in(jury, ranking.places)
+  claim if is_strongest_first(ranking.decisions) and uses_in(ranking) returns all_uses {
+    if any use in all_uses { use.is_decisive() } {
+      result == everyone.filter(
+        candidate => is_in_doubt(ranking.decisions, everyone, jury.offers, candidate)
+      )
+    } else {
+      result.is_empty()
+    }
+  }
+
   if not uses_in(ranking).any(use => use.is_decisive()) { return [] }
 
   in_line = contenders(jury, ranking)
   sure = firm.surely_above(ranking.decisions, jury.candidates.size)
-  in_line.filter(candidate => {
-    most_ahead = in_line.count(other => not sure.is_at_or_above(candidate, other))
-    fewest_ahead = in_line.count(other => sure.is_above(other, candidate))
-    fewest_ahead < jury.offers <= most_ahead
-  })
+  var found = List<Size>()
+  for at, candidate in in_line {
+    invariant if is_strongest_first(ranking.decisions) {
+      found == everyone[..at].filter(
+        earlier => is_in_doubt(ranking.decisions, everyone, jury.offers, earlier)
+      )
+    }
+
+    most_ahead = in_line.count(other => other != candidate and not sure.is_above(candidate, other))
+    fewest_ahead = in_line.count(other => other != candidate and sure.is_above(other, candidate))
+    prove if is_strongest_first(ranking.decisions) {
+      (fewest_ahead < jury.offers <= most_ahead)
+        == is_in_doubt(ranking.decisions, everyone, jury.offers, candidate)
+    }
+
+    if fewest_ahead < jury.offers <= most_ahead { found.push(candidate) }
+  }
+
+  found
 }

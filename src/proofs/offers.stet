@@ -39,7 +39,7 @@ proof fn prospects_follow_count(jury: Jury, places: [Place], found: Allocation) 
   contenders_are_in_order(jury, places)
 }
 
-proof fn contenders_are_in_order(jury: Jury, places: [Place]) {
+pub proof fn contenders_are_in_order(jury: Jury, places: [Place]) {
   require has_no_repeats(places)
 
   spec everyone = contenders_in(jury, places)
