@@ -75,12 +75,7 @@ pub proof fn nobody_is_passed_over(jury: Jury) {
   }
 
   if rank(jury.lanes, jury.candidates.size) returns ranking {
-    if allocate(jury, ranking) returns found {
-      prospects_follow_count(jury, ranking.places, found)
-      prove every i in 0..ranking.places.size, j in i..ranking.places.size {
-        ahead_of(jury, ranking.places, i) <= ahead_of(jury, ranking.places, j)
-      }
-    }
+    if allocate(jury, ranking) returns found { prospects_follow_count(jury, ranking.places, found) }
   }
 }
 

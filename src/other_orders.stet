@@ -89,8 +89,6 @@ pub proof fn only_the_borderline_can_change(jury: Jury, redrawn: Jury, redraw: R
       if uses_in(ours) returns all_uses and borderline(jury, ours) returns in_doubt {
         our_line = contenders_in(jury, ours.places)
         their_line = contenders_in(redrawn, theirs.places)
-        prove here.offered == our_line.first_items(jury.offers)
-        prove there.offered == their_line.first_items(jury.offers)
         if every use in all_uses { not use.is_decisive() } {
           every_order_agrees(jury.lanes, redrawn.lanes, count, redraw)
           same_ranking_gives_same_line(jury, redrawn, ours, theirs, redraw)

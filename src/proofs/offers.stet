@@ -58,5 +58,4 @@ pub proof fn contenders_are_in_order(jury: Jury, places: [Place]) {
   contenders_are_in_order(jury, earlier)
   prove contenders_in(jury, earlier).size == ahead_of(jury, places, places.size - 1)
   prove everyone == contenders_in(jury, earlier) + contenders_in(jury, [last])
-  prove every at in 0..earlier.size { ahead_of(jury, places, at) == ahead_of(jury, earlier, at) }
 }

@@ -78,12 +78,6 @@ proof fn firm_is_accepted(
     majority_is_a_chain(as_strong, twin)
   }
 
-  prove every twin in ours {
-    if twin.majority.margin() >= majority.margin() {
-      reaches(as_strong, twin.majority.winner, twin.majority.loser)
-    }
-  }
-
   chain_carries_over(as_strong, theirs[..at], majority.loser, majority.winner, ours_for)
 }
 
@@ -154,6 +148,7 @@ proof fn surely_above_is_above_for_them(
     firm_is_accepted(ours.decisions, theirs.decisions, at, number => old_number(redraw, number))
   }
 
+  // So their ranking follows each of our firm majorities, and thus each chain of them.
   prove every decision in ours.decisions {
     if is_firm(ours.decisions, decision) {
       position_as(theirs, redraw.new_number, decision.majority.winner)
@@ -210,22 +205,6 @@ proof fn contenders_keep_their_order(jury: Jury, ranking: Ranking) {
   }
 
   prove every at, candidate in placed(ranking) { position(ranking, candidate) == at }
-  filter_keeps_rising(
-    placed(ranking),
-    candidate => not has_withdrawn(jury, candidate),
-    candidate => position(ranking, candidate),
-  )
-}
-
-proof fn filter_keeps_rising(
-  candidates: [Size],
-  is_kept: fn(Size) -> Bool,
-  depth: fn(Size) -> Int,
-) {
-  require every i in 0..candidates.size, j in 0..i { depth(candidates[j]) < depth(candidates[i]) }
-
-  spec kept = candidates.filter(is_kept)
-  claim every i in 0..kept.size, j in 0..i { depth(kept[j]) < depth(kept[i]) }
 }
 
 proof fn offers_agree(jury: Jury, redrawn: Jury, ours: Ranking, theirs: Ranking, redraw: Redraw) {
@@ -260,6 +239,7 @@ proof fn offers_agree(jury: Jury, redrawn: Jury, ours: Ranking, theirs: Ranking,
     }
   }
 
+  // Both rankings put the same contenders in a line that follows the firm majorities.
   offers.contenders_are_in_order(jury, ours.places)
   offers.contenders_are_in_order(redrawn, theirs.places)
   contenders_keep_their_order(jury, ours)
@@ -315,9 +295,6 @@ proof fn same_ranking_gives_same_line(
   }
 
   offers.contenders_are_in_order(jury, ours.places)
-  prove every number in placed(theirs) {
-    has_withdrawn(redrawn, number) == has_withdrawn(jury, old_number(redraw, number))
-  }
 
   prove placed(theirs).map(number => old_number(redraw, number)) == placed(ours)
   renumbering_keeps_line(jury, redrawn, placed(theirs), redraw)
