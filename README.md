@@ -6,9 +6,9 @@ Build it with `stet build`, and try the sample jury:
     cp examples/piano.json tmp/piano.json
     tmp/main tmp/piano.json tmp/ranking.txt
 
-Press `3`, `Enter`, `↑`, `↑` and `Enter` to see why Yuna Park is above Noor Haddad, despite losing 1–2 head to head. Then `s` saves the ranking, and `q` quits.
+Press `3`, `Enter`, `↑`, `↑` and `Enter` to see why Yuna Park is above Noor Haddad, despite losing 1–2 head to head. Press `6`, `o`, `2` and `Enter` to offer two places. Then `s` saves the ranking, and `q` quits.
 
-The first file keeps the names and the lanes, and is saved as you work. For a new jury, name one that doesn't exist yet. The second gets the ranking and its reasoning when you press `s`, and looks like [this](test/circle_report.txt). If it holds a different ranking, or one that has been edited, `s` asks first: `y` replaces it, and `n` or `Esc` leaves it. A file that holds anything else is never replaced.
+The first file keeps the names, the lanes, the number of offers, the length of the waiting list and the withdrawals, and is saved as you work. For a new jury, name one that doesn't exist yet. The second gets the ranking and its reasoning when you press `s`, and looks like [this](test/circle_report.txt). If it holds a different ranking, or one that has been edited, `s` asks first: `y` replaces it, and `n` or `Esc` leaves it. A file that holds anything else is never replaced.
 
 ## Screens and keys
 The digits choose a screen, the arrows or `h j k l` move the cursor, and `u` undoes a change.
@@ -20,6 +20,7 @@ The digits choose a screen, the arrows or `h j k l` move the cursor, and `u` und
 | 3 Ranking | Why two candidates stand where they do | `Enter` select, `Esc` clear the selection |
 | 4 Pairs | Every head-to-head score | `Enter` explain this pair |
 | 5 Reasoning | The circles, each use of the tie rule, and all else that `s` saves | `n` `p` next or previous section |
+| 6 Offers | Who is offered a place, and who waits | `o` number of offers, `w` length of the waiting list, `x` withdraw or reinstate, `PgUp` `PgDn` scroll a long list of the borderline |
 
 ## The tie rule
 A majority's strength is its margin, among the judges who ranked both candidates. The lanes only open once the chair has fixed a *tie-break order* of the candidates, which is used in two ways:
@@ -29,6 +30,15 @@ A majority's strength is its margin, among the judges who ranked both candidates
 Every use is reported, along with whether it made a difference. A `*` marks anyone whom the rule gave an open place, or saved from a majority against them. That can move others too, so a place with no `*`, even the first, may depend on a use that made a difference. The Ranking screen and the report warn of that whenever there was such a use, and otherwise say that every tie-break order gives this ranking.
 
 A name can still be corrected once the order is fixed. The report then gives the order by its original names, with each new one beside it, and nobody else can take either name.
+
+## Offers and withdrawals
+The *contenders* are those who are ranked and haven't withdrawn. In ranking order, the first get the offers, and the next make up the waiting list. Each number can be 0 to 999. Anyone offered or waiting whom no more than half of the judges ranked has a note that says so.
+
+Once the tie-break order is fixed, `x` on the Offers screen withdraws a candidate. They stay in the lanes and the ranking, so no place changes, but a judge who has yet to place them no longer makes the ranking provisional.
+
+The screen names the *borderline* contenders, whose offer the tie-break order may have decided. If there are none, it says that every tie-break order gives these offers. The test is a cautious one, so someone may be named whose offer no order would change, and it says nothing about the waiting list. NOTES.md has the exact rule.
+
+If either number is above 0 or anyone has withdrawn, the report has all of this in a section, OFFERS.
 
 ## What's proved
 These hold for any number of judges and candidates.
@@ -46,17 +56,22 @@ These hold for any number of judges and candidates.
 - Nobody loses out in silence. A skipped majority was overruled by strictly stronger ones, or is in a use that made a difference. Accepted majorities put each candidate above the next, or their place is listed as open.
 - If no use made a difference, every tie-break order gives the same ranking.
 
+**The offers**
+- The offers, and then the waiting list, go to the first contenders in ranking order, as many as were asked for or as there are. Nobody does better than a contender who is ranked above them, and nobody but a contender gets either.
+- Withdrawing changes nothing in the jury but that candidate's withdrawal, so the ranking stays as it was. Anyone else who had an offer keeps it, and anyone else who was waiting still is, or gets an offer.
+- The borderline are exactly those whom the rule in NOTES.md names. For anyone else, every tie-break order agrees on whether they get an offer.
+
 **Editing**
 - No lane has anything in it until the tie-break order is fixed. From then on it stays fixed, and each candidate keeps their spot, the name that they were fixed with, and their late mark or lack of one. A late candidate can join the end. Undo can take only such a one away again, and never once a judge has ranked them, even if that ranking is undone first.
 - No name, whether current or fixed, belongs to two candidates. So renaming can't swap them.
 - Moving a candidate in a lane changes no other lane, and nothing that this judge said about the others. Someone who isn't ranked in it, such as the judge's own student, only becomes so by being ranked last or tied, and never by a move up or down.
 - Editing the roster changes no judge's ranking, except that removing a judge removes theirs. A new judge's lane is empty.
 - The groups that a lane is shown and saved as have the same candidates, order and ties as are counted.
-- The ranking that the screens and the report are given is the count of the lanes as they stand, and the report on the Reasoning screen is written from it.
+- The ranking that the screens and the report are given is the count of the lanes as they stand, and the Reasoning and Offers screens are written from it.
 - Only the two functions that save the jury and the ranking write to any file.
 
 ### Where the proofs stop
-- They're about the ranking and the list of uses as data. Putting those into words, and onto the screen or the disk, is only tested.
+- They're about the ranking, the list of uses and the offers as data. Putting those into words, and onto the screen or the disk, is only tested.
 - They cover one run. That the fixed order comes back from the jury's file is only tested, and nothing stops someone from editing that file.
 - Names count as the same if they differ only in case, in the width of their spaces, in invisible characters or in how an accent was typed. That comparison is only tested. A look-alike such as `Ada.` is allowed, and shows in the report as a renaming.
 - The code and the claims share the one-line definitions of a vote, a margin and being ranked, which are tested against the slow model.
@@ -68,6 +83,7 @@ These hold for any number of judges and candidates.
 ## What's only tested
 - The report, every pair's explanation, the `*` marks and the grid. On drawn juries, their names, scores and verdicts are compared with a slow model's.
 - That if a use made a difference, some other tie-break order does give another ranking, and that the line under the count of uses is the right one. These try every order of up to five candidates.
+- The "Not offered" and "Withdrawn" groups, the note on how many judges ranked someone, and the wording of the Offers screen and the OFFERS section. These are compared with a slow model too, as is the rest of the report after a withdrawal. When the ranking is provisional, and what's accepted as a number, are tested by example.
 - That each key moves a candidate to the right spot, that undo takes back the last change, that a fair name is accepted, and the rest of the screens.
 - Reading and saving, and that a save replaces nothing that it shouldn't. The tests include a full disk, one that drops out during a save, a pipe in place of a file, a signal, a power cut and two copies running at once.
 - When `s` asks, and what a yes covers. Drawn runs of keys, restarts and outside edits are compared with a model. The file is checked again during the save, but what another program writes in the instant before it's replaced can still be lost.
