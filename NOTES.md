@@ -1,5 +1,12 @@
 # Notes
 
+## Open question
+Should `p` replace whatever has the notice's name? The ticket says that it replaces the notice, and
+rule 7 says that no work is lost without warning and no other file is overwritten. So for now it
+refuses a notice that has been added to, or that names a stranger to this jury. The price is that it
+also refuses its own notice if a name in it was a correction, which was changed again or undone in
+an earlier run. The chair then has to move or delete that file.
+
 ## What must always hold
 1. A judge who abstains on a candidate affects no comparison involving that candidate.
 2. Anyone who beats every rival head to head comes first.
@@ -18,6 +25,9 @@
     ranking order. A *contender* is ranked and hasn't withdrawn.
 11. A withdrawal changes no place, mark or explanation, and leaves no other candidate worse off.
 12. For anyone who isn't borderline, every tie-break order agrees on whether they get an offer.
+13. A notice of the results, when it's saved, names exactly those whom the Offers screen shows as
+    offered or waiting, in the same groups and order.
+14. It gives away nothing else: no judge, no score and no other candidate.
 
 ## Other rules
 - A majority's strength is its margin, so 3–0 is stronger than 5–3, and 2–0 and 5–3 are equal.
@@ -77,6 +87,18 @@
 - A file holds a ranking if it begins with a ranking's title and has all of its sections, with or
   without OFFERS. Any other is refused with no question, even a ranking with a note above its title.
 - On leaving, the program warns if the file holds a ranking that isn't exactly what `s` would save.
+- Only `p` on the Offers screen saves the notice, and it doesn't save the ranking. The notice goes in
+  the folder of the ranking's file, under that file's name with "-notice" before its last dot, or at
+  its end if it has none.
+- The notice has the title "AUDITION RESULTS", and then "Offered a place" and "Waiting list", each
+  under a blank line and left out if it's empty. Names are the current ones, with no marks or notes,
+  and the waiting list is numbered from 1.
+- While the ranking is provisional, or nobody is offered or waiting, `p` says so and saves nothing.
+  An earlier notice then stays as it was, and leaving gives no warning that one is out of date.
+- `p` replaces only an empty file, or one that's laid out exactly as a notice and names only this
+  jury's candidates: by their current or fixed names, or those that they had when this run began or
+  when it saved a notice. Anything else, even a link, is refused with no question.
+- On the Offers screen, a message goes below the key hints, and doesn't take the place of any.
 - The exit code is 0 after `q`, 130 after Ctrl-C, 2 for a wrong command line, and 1 if the jury
   couldn't be read or saved or there's no terminal.
 - The lanes widen to fit the longest name, so fewer of them may be on the screen at once.
