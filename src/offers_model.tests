@@ -141,3 +141,20 @@ fn Audition.group_lines(self, title: Str, members: [Size], has_notes: Bool) -> L
 
   lines
 }
+
+// Returns the notice for posting, or none if it would name nobody.
+pub fn Audition.slow_notice(self) -> Text? {
+  groups = @slow_allocation()
+  var lines: List<Text> = ["AUDITION RESULTS"]
+  for at, candidate in groups.offered {
+    if at == 0 { lines += ["", "Offered a place"] }
+    lines.push("  {name(candidate)}")
+  }
+
+  for at, candidate in groups.waiting {
+    if at == 0 { lines += ["", "Waiting list"] }
+    lines.push("  {at + 1}. {name(candidate)}")
+  }
+
+  if lines.size == 1 { none } else { lines.join("\n") + "\n" }
+}
