@@ -31,3 +31,14 @@ pub fn Notice.as_text(self) -> Text {
   for at, name in @waiting { text += "  {at + 1}. {name}\n" }
   text
 }
+
+// Returns the names in a notice, or none if `as_text` couldn't have written just this text.
+pub fn names_in(text: Str) -> List<Text>? {
+  (above, below) = text.cut_text(waiting_heading)
+  found = Notice {
+    offered: above.lines().filter_map(line => copy try line.strip_prefix("  ")),
+    waiting: (below else "").lines().filter_map(line => copy try line.cut_text(". ").1),
+  }
+
+  if text != title and found.as_text() == text { found.offered + found.waiting } else { none }
+}
