@@ -2,7 +2,9 @@ stet 55 sha384:26ddffcae810c9e652173bd82c143449b901fbec22662ef3d37be99e9c436ea6b
 
 // All that this program may access. If its code needs more, stet check says what to add.
 limits src/main.stet
-  may edit args
+  // The notice goes beside the ranking's file, wherever that is, and a limit can't name the folder
+  // that an argument is in. A claim in main.stet says which functions may write.
+  may edit args, /
 
   // Starting afresh would get round the claims that a fixed order is kept.
   only src/main may use src/app.App.new

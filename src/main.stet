@@ -10,12 +10,14 @@ import extra/term_ui as ui
 import ./app { App }
 import ./jury_file { JuryFile }
 import ./jury_json
+import ./notice { Notice }
+import ./notice_file { NoticeFile }
 import ./ranking_file { Contents, RankingFile }
 import ./report
 import ./view
 
-// Only these two write to the disk, and each checks what it's replacing.
-claim never uses files except [files.read, JuryFile.save, RankingFile.save]
+// Only these three write to the disk, and each checks what it's replacing.
+claim never uses files except [files.read, JuryFile.save, RankingFile.save, NoticeFile.save]
 
 // Combines the rankings of an audition jury.
 data Options {
@@ -36,6 +38,7 @@ type State {
   app: App,
   file: JuryFile,
   ranking_file: RankingFile,
+  notice_file: NoticeFile,
   // While the chair is being asked whether to replace the ranking's file, this is what it held.
   asked_about: Contents? = none,
 }
@@ -82,6 +85,28 @@ fn State.show_question(edit self, file: cli.File) {
   if is_yes { @save_ranking(file, contents) } else { @app.notice = "The ranking wasn't saved." }
 }
 
+// Returns what to tell the chair.
+fn State.save_notice(edit self, ranking: cli.File) -> Text {
+  not_saved = "The notice wasn't saved"
+  results = Notice.new(@app.jury(), @app.sheet.ranking) catch refusal {
+    return "{not_saved}: {refusal.message}"
+  }
+
+  path = notice_file.beside(ranking.setting())
+    else return "{not_saved}: {ranking.text()} isn't the name of a file."
+  name = path.display().trim_prefix("./")
+  @notice_file.save(path, results, @app.jury()) catch e {
+    return match e {
+      io.Error(problem) => "{not_saved}: {problem.unquoted().trim_prefix("./")}"
+      notice_file.HoldsSomethingElse(_) => {
+        "{not_saved}: {name} holds something else, or has been edited. Move or delete it first."
+      }
+    }
+  }
+
+  "The notice is saved in {name}."
+}
+
 fn warn_if_out_of_date(app: App, file: cli.File) {
   saved = ranking_file.read(file.path()) catch e { return Log.line("jury: {e}") }
   if saved is some(bytes) and bytes != report.as_text(app.jury(), app.sheet.ranking) {
@@ -98,6 +123,10 @@ fn run_on_screen(edit state: State, options: Options) -> ui.Ending {
     ui.run(edit state, screen_options, (edit draft, edit provider) => with ui.View = edit provider {
       view.show(edit draft.app)
       if ui.is_pressed(:char('s')) { draft.save_ranking(options.ranking) }
+      if draft.app.screen is :offers and ui.is_pressed(:char('p')) {
+        draft.app.notice = draft.save_notice(options.ranking)
+      }
+
       draft.show_question(options.ranking)
       if draft.needs_saving() and ui.every("save", save_interval) { draft.save() }
     })
@@ -121,7 +150,13 @@ fn main() -> u8 {
   }
 
   app = App.new(file.jury.value)
-  var state = State { ranking_file: RankingFile.new(options.ranking.path(), app.sheet), app, file }
+  var state = State {
+    ranking_file: RankingFile.new(options.ranking.path(), app.sheet),
+    notice_file: NoticeFile.new(app.jury()),
+    app,
+    file,
+  }
+
   var exit_code: u8 = match run_on_screen(edit state, options) {
     :quit => 0
     :interrupted => 130  // as a shell reports Ctrl-C

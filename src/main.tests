@@ -781,3 +781,119 @@ test "leaving after a change to the offers warns that the ranking is out of date
     expect quit(program) == 0 and said(program).contains("doesn't match the jury")
   })
 }
+
+const notice_saved = "The notice is saved in ranking-notice.txt."
+
+const sample_notice = """
+  AUDITION RESULTS
+
+  Offered a place
+    Yuna Park
+    Emil Novak
+
+  Waiting list
+    1. Noor Haddad
+    2. Kofi Mensah
+
+  """
+
+const two_offers = "AUDITION RESULTS\n\nOffered a place\n  Yuna Park\n  Emil Novak\n"
+
+fn notice_on_disk() -> Text? { read_file("ranking-notice.txt") }
+
+test "p saves the notice and not the ranking, and every key hint stays in view" with scenarios {
+  on_a_machine(() => {
+    shown = after(start_with_sample(), "6o2\rw2\rp").replace("\u{a0}", " ")
+    expect shown.contains(notice_saved) and notice_on_disk() == sample_notice
+    expect read_file("ranking.txt") is none
+    expect shown.contains(
+      "o offers  w waiting list  x withdraw or reinstate  p notice  PgUp PgDn scroll"
+    )
+    expect shown.contains("↑↓←→ cursor  u undo  s save the ranking  q quit")
+  })
+}
+
+test "only p brings the notice up to date, in this run or the next" with scenarios {
+  on_a_machine(() => {
+    first = start_with_sample()
+    expect after(first, "6o2\rw2\rp{to_row(1)}x1kkkkkr\x15Nour Haddad\rs").contains(saved_notice)
+    expect notice_on_disk() == sample_notice
+
+    ranking = ranking_on_disk()
+    offered = "AUDITION RESULTS\n\nOffered a place\n  Yuna Park\n  Nour Haddad\n"
+    expect after(first, "6p").contains(notice_saved) and quit(first) == 0
+    expect notice_on_disk() == "{offered}\nWaiting list\n  1. Kofi Mensah\n  2. Tomás Reis\n"
+
+    expect after(start(), "6w0\rp").contains(notice_saved)
+    expect notice_on_disk() == offered and ranking_on_disk() == ranking
+  })
+}
+
+test "p saves nothing while nobody is offered or waiting" with scenarios {
+  on_a_machine(() => {
+    program = start_with_sample()
+    refusal = "The notice wasn't saved: nobody is offered a place or waiting."
+    expect after(program, "6p").contains(refusal) and notice_on_disk() is none
+
+    waiting = "AUDITION RESULTS\n\nWaiting list\n  1. Yuna Park\n"
+    expect after(program, "w1\rp").contains(notice_saved) and notice_on_disk() == waiting
+    expect after(program, "up").contains(refusal) and notice_on_disk() == waiting
+  })
+}
+
+test "nor while the ranking is provisional" with scenarios {
+  on_a_machine(() => {
+    program = start_with_sample()
+    expect after(program, "6o2\r1aZoe\r\r6p")
+      .contains("The notice wasn't saved: the ranking is provisional.")
+    expect notice_on_disk() is none
+    expect after(program, "xp").contains(notice_saved) and notice_on_disk() == two_offers
+  })
+}
+
+test "the notice is named after the ranking's file, and goes in its folder" with scenarios {
+  on_a_machine(() => {
+    (ranking, expected) = each(
+      ("piano.final.txt", "piano.final-notice.txt"),
+      ("2027.spring/piano", "2027.spring/piano-notice"),
+    )
+
+    write_file("jury.json", sample_jury)
+    write_file("2027.spring/violin", "")
+    shown = after(start_command("jury.json {ranking}", has_terminal: true), "6o2\rp")
+    expect shown.contains("The notice is saved in {expected}.")
+    expect read_file(expected) == two_offers
+  })
+}
+
+test "a notice that can't be saved says why, and the chair can work on" with scenarios {
+  on_a_machine(() => {
+    program = start_with_sample()
+    _ = after(program, each("6o2\r", "6o1\rpo2\r"))
+    before = notice_on_disk()
+    main_host().edit_disk(disk => disk.free_bytes = 0)
+    expect after(program, "p")
+      .contains("The notice wasn't saved: ranking-notice.txt: the disk is full")
+    expect notice_on_disk() == before
+
+    main_host().edit_disk(disk => disk.free_bytes = 1 << 20)
+    expect after(program, "w2\rp").contains(notice_saved) and notice_on_disk() == sample_notice
+    expect quit(program) == 0
+  })
+}
+
+test "p saves nothing on the other screens, and the notice has no notes" with scenarios {
+  on_a_machine(() => {
+    var jury = jury_of("C B/AD, B D A/C, B A/CD, A C/BD, A C/BD", 4)
+    for at, letter in ["A", "B", "C", "D"] { jury.rename_candidate(at, letter) }
+    write_file("jury.json", jury_json.encode(jury))
+    program = start()
+    expect last_panel(after(program, "6o1\rw2\r5nnp")).starts_with("OFFERS")
+    expect after(program, "1p2p3p4p6op\x1b").contains("D (ranked by 1 of 5 judges)")
+    expect notice_on_disk() is none
+
+    expect after(program, "p").contains(notice_saved)
+    expect notice_on_disk()
+      == "AUDITION RESULTS\n\nOffered a place\n  B\n\nWaiting list\n  1. D\n  2. A\n"
+  })
+}

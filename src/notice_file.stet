@@ -27,7 +27,8 @@ pub fn NoticeFile.new(at_opening: Jury) -> NoticeFile {
 // Replaces nothing but an empty file, or what could be an earlier notice of this jury's.
 pub fn NoticeFile.save(edit self, path: Path, results: Notice, jury: Jury) {
   // This comes first, since a save can fail after it has replaced the file.
-  @earlier_names.edit_value(names => names.extend(results.offered + results.waiting))
+  named = results.offered + results.waiting
+  @earlier_names.edit_value(names => names.extend(named))
 
   io.update(path, existing => {
     if existing is some(bytes) and not (bytes.is_empty() or @is_own_work(bytes, jury)) {

@@ -39,11 +39,11 @@ pub fn show(edit app: App) {
   if ui.is_pressed(:char('u')) { app.undo() }
   if ui.is_pressed(:char('q')) { ui.quit() }
 
-  if app.notice.is_empty() {
+  if app.notice.is_empty() or app.screen is :offers {
     widgets.key_hints([("↑↓←→", "cursor"), ("u", "undo"), ("s", "save the ranking"), ("q", "quit")])
-  } else {
-    ui.text(app.notice, style: widgets.warning)
   }
+
+  if not app.notice.is_empty() { ui.text(app.notice, style: widgets.warning) }
 
   roster.show_dialog(edit app)
   offers.show_dialog(edit app)

@@ -21,6 +21,7 @@ pub fn show(edit app: App) {
     ("o", "offers"),
     ("w", "waiting list"),
     ("x", "withdraw or reinstate"),
+    ("p", "notice"),
     ("PgUp PgDn", "scroll"),
   ])
   handle_keys(edit app)
