@@ -897,3 +897,109 @@ test "p saves nothing on the other screens, and the notice has no notes" with sc
       == "AUDITION RESULTS\n\nOffered a place\n  B\n\nWaiting list\n  1. D\n  2. A\n"
   })
 }
+
+// Returns the notice that a chair would copy out from the Offers screen, or none if they wouldn't.
+fn copied_out(shown: Str) -> Text? {
+  if shown.contains("PROVISIONAL") { return none }
+
+  var text = "", group = "", waiting = 0
+  for line in shown.lines().filter(line => line.starts_with("│")) {
+    (first, rest) = line.replace("│", "").trim().cut(' ')
+    (name, _) = (rest else "").cut_text(" (ranked by")
+    if first.to_int() is none {
+      group = first
+      if group == "Offered" { text += "\nOffered a place\n" }
+      if group == "Waiting" { text += "\nWaiting list\n" }
+    } else if group == "Offered" {
+      text += "  {name}\n"
+    } else if group == "Waiting" {
+      waiting += 1
+      text += "  {waiting}. {name}\n"
+    }
+  }
+
+  if text.is_empty() { none } else { "AUDITION RESULTS\n{text}" }
+}
+
+const notice_keys: List<Text> = [
+  "p", "p", "p", "p", "x", "jx", "kx", "u", "s", "o0\r", "o1\r", "o3\r", "w0\r", "w2\r", "2J6",
+  "2lK6", "2\x7f6", "2x6", "1r\x15Zoë\r\x1b6", "1r\x15Yan\r\x1b6",
+]
+
+test "after any keys, p saves what the Offers screen shows, and nothing else saves it"
+    with scenarios {
+  on_a_machine(() => {
+    write_file("jury.json", jury_json.encode(jury_of("B A C E/D, C A B/DE, D A/BCE", 5)))
+    program = start()
+    var rng = random.new(u32(each(0..20))), expected: Text? = none
+    _ = after(program, "6o2\rw2\r")
+    for _ in 0..30 {
+      keys = notice_keys[rng.below(notice_keys.size)]
+      shown = after(program, keys)
+      if keys == "p" {
+        expect shown.contains(notice_saved) == (copied_out(shown) is not none)
+        expected = copied_out(shown) else expected
+      }
+
+      expect notice_on_disk() == expected
+    }
+  })
+}
+
+const notice_refused = "The notice wasn't saved: ranking-notice.txt holds something else"
+
+test "p leaves a notice that has been added to, until it's out of the way" with scenarios {
+  on_a_machine(() => {
+    program = start_with_sample()
+    expect after(program, "6o2\rp").contains(notice_saved)
+    write_file("ranking-notice.txt", two_offers + note)
+    expect after(program, "w2\rp").contains(notice_refused)
+      and notice_on_disk() == two_offers + note
+
+    remove_file("ranking-notice.txt")
+    expect after(program, "p").contains(notice_saved) and notice_on_disk() == sample_notice
+  })
+}
+
+test "it leaves the jury's own file, if that has the notice's name" with scenarios {
+  on_a_machine(() => {
+    write_file("ranking-notice.txt", sample_jury)
+    program = start_command("ranking-notice.txt ranking.txt", has_terminal: true)
+    expect after(program, "6o2\rp").contains(notice_refused) and quit(program) == 0
+    expect jury_json.decode(notice_on_disk() else "").offers == 2
+  })
+}
+
+test "of two juries that save one notice at once, one is refused" with scenarios {
+  on_a_machine(() => {
+    write_file("violin.json", jury_json.encode(jury_of("B A", 2)))
+    piano = start_with_sample()
+    violin = start_command("violin.json ranking.txt", has_terminal: true)
+    for program in [piano, violin] { _ = after(program, "6o2\r") }
+    for program in [piano, violin] { program.type_text("p") }
+    _ = tasks.sleep(1s)
+
+    (saved, refused) = if notice_on_disk() == two_offers {
+      (piano, violin)
+    } else {
+      (violin, piano)
+    }
+
+    expect screen(saved).contains(notice_saved) and screen(refused).contains(notice_refused)
+    expect notice_on_disk() == copied_out(screen(saved))
+  })
+}
+
+test "a notice whose save failed at a sync is still known after a correction" with scenarios {
+  on_a_machine(() => {
+    program = start_with_sample()
+    _ = after(program, "6o1\r1jjr\x15Yoona\r6")
+    working_syncs = each(0, 1)
+    main_host().edit_disk(disk => disk.syncs_before_failure = working_syncs)
+    expect after(program, "p").contains("The notice wasn't saved: ")
+
+    main_host().edit_disk(disk => disk.syncs_before_failure = none)
+    expect after(program, "1r\x15Yunah\r6p").contains(notice_saved)
+    expect notice_on_disk() == "AUDITION RESULTS\n\nOffered a place\n  Yunah\n"
+  })
+}
