@@ -1,6 +1,6 @@
 #!/usr/bin/env python3
 """Runs a jury far larger than any audition through the built program, $PROGRAM, on a
-pseudo-terminal, and checks the ranking and the offers that it saves against a count made here."""
+pseudo-terminal, and checks the ranking, the offers and the notice against a count made here."""
 import fcntl
 import json
 import os
@@ -89,7 +89,11 @@ press(b"6", b"reinstate")
 press(b"o%d\r\x0c" % OFFERS, b"%d offers" % OFFERS)
 press(b"w999\r\x0c", b"list of 999")
 press(b"x1", b"(withdrawn)")
-press(b"5", b"section")
+# The second p has to recognize the first one's notice.
+for _ in range(2):
+    press(b"6", b"reinstate")
+    press(b"p", b"notice.txt.")
+    press(b"5", b"section")
 press(b"s", b"final")
 
 os.write(keyboard, b"q")
@@ -115,3 +119,9 @@ def group(title):
 contenders = [c for c in order if c != leaver]
 assert group("Offered") == contenders[:OFFERS]
 assert group("Waiting list") == contenders[OFFERS : OFFERS + 999]
+
+notice = ["AUDITION RESULTS", "", "Offered a place"] + [f"  C{c}" for c in contenders[:OFFERS]]
+notice += ["", "Waiting list"]
+notice += [f"  {at}. C{c}" for at, c in enumerate(contenders[OFFERS : OFFERS + 999], 1)]
+with open("results/ranking-notice.txt") as file:
+    assert file.read() == "\n".join(notice) + "\n"
