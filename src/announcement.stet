@@ -56,6 +56,10 @@ fn group(jury: Jury, ranking: Ranking, title: Str, members: [Size]) -> Group {
 
 // Those who may be admitted get a note if no more than half of the judges ranked them.
 fn limited_group(jury: Jury, ranking: Ranking, title: Str, members: [Size], limit: Size) -> Group {
+  claim result.title.starts_with(title)
+  claim result.entries.size == members.size
+  claim every at, entry in result.entries { entry.candidate == members[at] }
+
   var noted = group(jury, ranking, "{title} ({members.size} of {limit})", members)
   for edit entry in noted.entries {
     ranked_by = jury.lanes.count(lane => lane.is_ranked(entry.candidate))

@@ -18,6 +18,7 @@ import ./view
 
 // Only these three write to the disk, and each checks what it's replacing.
 claim never uses files except [files.read, JuryFile.save, RankingFile.save, NoticeFile.save]
+claim never uses NoticeFile.save except [State.save_notice]
 
 // Combines the rankings of an audition jury.
 data Options {
@@ -87,6 +88,13 @@ fn State.show_question(edit self, file: cli.File) {
 
 // Returns what to tell the chair.
 fn State.save_notice(edit self, ranking: cli.File) -> Text {
+  claim never uses files except [NoticeFile.save]
+
+  // What's saved is the notice of the jury as it stands.
+  claim before NoticeFile.save(_, _, saved, _) {
+    saved == Notice.new(old @app.sheet.jury.value, old @app.sheet.ranking.value)
+  }
+
   not_saved = "The notice wasn't saved"
   results = Notice.new(@app.jury(), @app.sheet.ranking) catch refusal {
     return "{not_saved}: {refusal.message}"
