@@ -6,7 +6,7 @@ Build it with `stet build`, and try the sample jury:
     cp examples/piano.json tmp/piano.json
     tmp/main tmp/piano.json tmp/ranking.txt
 
-Press `3`, `Enter`, `↑`, `↑` and `Enter` to see why Yuna Park is above Noor Haddad, despite losing 1–2 head to head. Press `6`, `o`, `2` and `Enter` to offer two places. Then `s` saves the ranking, and `q` quits.
+Press `3`, `Enter`, `↑`, `↑` and `Enter` to see why Yuna Park is above Noor Haddad, despite losing 1–2 head to head. Press `6`, `o`, `2` and `Enter` to offer two places. Then `p` saves a notice for posting, `s` saves the ranking, and `q` quits.
 
 The first file keeps the names, the lanes, the number of offers, the length of the waiting list and the withdrawals, and is saved as you work. For a new jury, name one that doesn't exist yet. The second gets the ranking and its reasoning when you press `s`, and looks like [this](test/circle_report.txt). If it holds a different ranking, or one that has been edited, `s` asks first: `y` replaces it, and `n` or `Esc` leaves it. A file that holds anything else is never replaced.
 
@@ -20,7 +20,7 @@ The digits choose a screen, the arrows or `h j k l` move the cursor, and `u` und
 | 3 Ranking | Why two candidates stand where they do | `Enter` select, `Esc` clear the selection |
 | 4 Pairs | Every head-to-head score | `Enter` explain this pair |
 | 5 Reasoning | The circles, each use of the tie rule, and all else that `s` saves | `n` `p` next or previous section |
-| 6 Offers | Who is offered a place, and who waits | `o` number of offers, `w` length of the waiting list, `x` withdraw or reinstate, `PgUp` `PgDn` scroll a long list of the borderline |
+| 6 Offers | Who is offered a place, and who waits | `o` number of offers, `w` length of the waiting list, `x` withdraw or reinstate, `p` save the notice, `PgUp` `PgDn` scroll a long list of the borderline |
 
 ## The tie rule
 A majority's strength is its margin, among the judges who ranked both candidates. The lanes only open once the chair has fixed a *tie-break order* of the candidates, which is used in two ways:
@@ -39,6 +39,23 @@ Once the tie-break order is fixed, `x` on the Offers screen withdraws a candidat
 The screen names the *borderline* contenders, whose offer the tie-break order may have decided. If there are none, it says that every tie-break order gives these offers. The test is a cautious one, so someone may be named whose offer no order would change, and it says nothing about the waiting list. NOTES.md has the exact rule.
 
 If either number is above 0 or anyone has withdrawn, the report has all of this in a section, OFFERS.
+
+## The notice
+`p` on the Offers screen saves a short notice of the results, for posting. It goes beside the ranking's file, with "-notice" before the last dot of the name, so ranking.txt gives ranking-notice.txt.
+
+    AUDITION RESULTS
+
+    Offered a place
+      Yuna Park
+      Emil Novak
+
+    Waiting list
+      1. Noor Haddad
+      2. Kofi Mensah
+
+Nothing is saved while the ranking is provisional, or nobody is offered or waiting. Only `p` changes the notice, so press it again after a withdrawal.
+
+`p` replaces an earlier notice, but not a file that holds anything else, or a notice that has a remark added or names a stranger to this jury. Move or delete such a file first. It goes by the layout and the names, so it does replace a notice in which this jury's candidates were only added, removed or rearranged by hand.
 
 ## What's proved
 These hold for any number of judges and candidates.
@@ -61,6 +78,11 @@ These hold for any number of judges and candidates.
 - Withdrawing changes nothing in the jury but that candidate's withdrawal, so the ranking stays as it was. Anyone else who had an offer keeps it, and anyone else who was waiting still is, or gets an offer.
 - The borderline are exactly those whom the rule in NOTES.md names. For anyone else, every tie-break order agrees on whether they get an offer.
 
+**The notice**
+- It has the current names of exactly those whom the Offers screen lists as offered or waiting, in the same groups and order. These are the first contenders, and nobody who has withdrawn is among them.
+- It's refused exactly if some judge is counted as unfinished, or it would name nobody.
+- What's handed over for saving is the notice of the jury as it stands, which is those two lists of names and nothing else. Saving it doesn't save the ranking, and saving the ranking doesn't save it.
+
 **Editing**
 - No lane has anything in it until the tie-break order is fixed. From then on it stays fixed, and each candidate keeps their spot, the name that they were fixed with, and their late mark or lack of one. A late candidate can join the end. Undo can take only such a one away again, and never once a judge has ranked them, even if that ranking is undone first.
 - No name, whether current or fixed, belongs to two candidates. So renaming can't swap them.
@@ -68,10 +90,10 @@ These hold for any number of judges and candidates.
 - Editing the roster changes no judge's ranking, except that removing a judge removes theirs. A new judge's lane is empty.
 - The groups that a lane is shown and saved as have the same candidates, order and ties as are counted.
 - The ranking that the screens and the report are given is the count of the lanes as they stand, and the Reasoning and Offers screens are written from it.
-- Only the two functions that save the jury and the ranking write to any file.
+- Only the three functions that save the jury, the ranking and the notice write to any file.
 
 ### Where the proofs stop
-- They're about the ranking, the list of uses and the offers as data. Putting those into words, and onto the screen or the disk, is only tested.
+- They're about the ranking, the list of uses, the offers and the notice as data. Putting those into words, and onto the screen or the disk, is only tested.
 - They cover one run. That the fixed order comes back from the jury's file is only tested, and nothing stops someone from editing that file.
 - Names count as the same if they differ only in case, in the width of their spaces, in invisible characters or in how an accent was typed. That comparison is only tested. A look-alike such as `Ada.` is allowed, and shows in the report as a renaming.
 - The code and the claims share the one-line definitions of a vote, a margin and being ranked, which are tested against the slow model.
@@ -87,4 +109,5 @@ These hold for any number of judges and candidates.
 - That each key moves a candidate to the right spot, that undo takes back the last change, that a fair name is accepted, and the rest of the screens.
 - Reading and saving, and that a save replaces nothing that it shouldn't. The tests include a full disk, one that drops out during a save, a pipe in place of a file, a signal, a power cut and two copies running at once.
 - When `s` asks, and what a yes covers. Drawn runs of keys, restarts and outside edits are compared with a model. The file is checked again during the save, but what another program writes in the instant before it's replaced can still be lost.
+- The notice's wording, its file's name, and what `p` will replace. The text is compared with a slow model's, and with the Offers screen after drawn runs of keys. Since the notice may go in any folder, the limits in package.stet don't restrict where the program writes.
 - Size. With 200 candidates and 15 judges, each key took under a tenth of a second.
