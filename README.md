@@ -80,7 +80,7 @@ These hold for any number of judges and candidates.
 
 **The notice**
 - It has the current names of exactly those whom the Offers screen lists as offered or waiting, in the same groups and order. These are the first contenders, and nobody who has withdrawn is among them.
-- It's refused exactly if some judge is counted as unfinished, or it would name nobody.
+- There's no notice to save exactly if the ranking counts as provisional, or it would name nobody. Finding out that it's provisional is only tested.
 - What's handed over for saving is the notice of the jury as it stands, which is those two lists of names and nothing else. Saving it doesn't save the ranking, and saving the ranking doesn't save it.
 
 **Editing**

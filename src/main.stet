@@ -56,6 +56,8 @@ fn State.save(edit self) {
 }
 
 fn State.save_ranking(edit self, file: cli.File, approved: Contents? = none) {
+  claim NoticeFile.save never called
+
   if @app.sheet.ranking.places.is_empty() {
     @app.notice = "There's no ranking to save yet."
     return
