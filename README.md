@@ -61,27 +61,28 @@ Nothing is saved while the ranking is provisional, or nobody is offered or waiti
 These hold for any number of judges and candidates.
 
 **The count**
-- Every comparison involving a candidate comes out as if a judge who abstains on them weren't on the jury.
+- A judge who abstains on a candidate changes none of that candidate's head-to-head scores. How that judge ranks the others can still change the candidate's place.
 - Anyone who beats every rival head to head comes first. A rival is anyone whom some judge has ranked.
-- Every majority is taken once, widest margin first and then by the tie rule. One is skipped exactly if those accepted before it form a chain from its loser to its winner.
+- Every majority is taken once, widest margin first and then by the tie rule. One is skipped if it would close a circle with those accepted before it, and never otherwise.
 - The ranking puts the winner of each accepted majority above its loser, and the winner of each skipped one below. It has every ranked candidate once, and nobody else.
 
 **The tie rule**
-- A skipped majority is put down to the tie rule exactly if strictly stronger ones wouldn't have closed the circle by themselves.
-- Each place goes to the earliest of those whom the accepted majorities allow in it. All the others who were allowed are recorded as passed over, and nobody else is.
-- The list of uses has each set of equal majorities and each open place, once, in order, and nothing else. A use counts as having made a difference exactly if it filled an open place or is to blame for a skipped majority, and those whom it helped that way are exactly the ones to be marked.
+- A skipped majority is put down to the tie rule, unless majorities with wider margins were enough to close the circle.
+- If the accepted majorities allow several candidates in a place, that place is *open*. It goes to the earliest in the tie-break order, and just the rest of them are recorded as passed over.
+- The list of the rule's uses has each set of equal majorities and each open place, once, in order, and nothing else.
+- A use counts as making a difference if it filled an open place or caused a majority to be skipped, and not otherwise. Just those whom it helped that way are picked for a `*`.
 - Nobody loses out in silence. A skipped majority was overruled by strictly stronger ones, or is in a use that made a difference. Accepted majorities put each candidate above the next, or their place is listed as open.
 - If no use made a difference, every tie-break order gives the same ranking.
 
 **The offers**
 - The offers, and then the waiting list, go to the first contenders in ranking order, as many as were asked for or as there are. Nobody does better than a contender who is ranked above them, and nobody but a contender gets either.
-- Withdrawing changes nothing in the jury but that candidate's withdrawal, so the ranking stays as it was. Anyone else who had an offer keeps it, and anyone else who was waiting still is, or gets an offer.
+- Withdrawing changes nothing in the jury but that candidate's withdrawal, so the ranking stays as it was, and what the judges said about them still counts. Anyone else who had an offer keeps it, and anyone else who was waiting still is, or gets an offer.
 - The borderline are exactly those whom the rule in NOTES.md names. For anyone else, every tie-break order agrees on whether they get an offer.
 
 **The notice**
-- It has the current names of exactly those whom the Offers screen lists as offered or waiting, in the same groups and order. These are the first contenders, and nobody who has withdrawn is among them.
-- There's no notice to save exactly if the ranking counts as provisional, or it would name nobody. Finding out that it's provisional is only tested.
-- What's handed over for saving is the notice of the jury as it stands, which is those two lists of names and nothing else. Saving it doesn't save the ranking, and saving the ranking doesn't save it.
+- The names chosen for it are the current names of exactly those whom the Offers screen has as offered or waiting, in the same groups and order. Nobody who has withdrawn is among them.
+- There's no notice while the ranking is provisional, or nobody is offered or waiting. Otherwise there always is one. Finding out that the ranking is provisional is only tested.
+- The names are chosen afresh each time that it's saved. That the file then has those names and gives away nothing else, such as a judge or a score, is only tested.
 
 **Editing**
 - No lane has anything in it until the tie-break order is fixed. From then on it stays fixed, and each candidate keeps their spot, the name that they were fixed with, and their late mark or lack of one. A late candidate can join the end. Undo can take only such a one away again, and never once a judge has ranked them, even if that ranking is undone first.
@@ -89,8 +90,11 @@ These hold for any number of judges and candidates.
 - Moving a candidate in a lane changes no other lane, and nothing that this judge said about the others. Someone who isn't ranked in it, such as the judge's own student, only becomes so by being ranked last or tied, and never by a move up or down.
 - Editing the roster changes no judge's ranking, except that removing a judge removes theirs. A new judge's lane is empty.
 - The groups that a lane is shown and saved as have the same candidates, order and ties as are counted.
-- The ranking that the screens and the report are given is the count of the lanes as they stand, and the Reasoning and Offers screens are written from it.
-- Only the three functions that save the jury, the ranking and the notice write to any file.
+- After every change or undo, the ranking is the count of the lanes as they stand, and the Reasoning and Offers screens are up to date with it.
+
+**Saving**
+- The program writes to files only to save the jury, the ranking or the notice.
+- Saving the notice doesn't save the ranking, and saving the ranking doesn't save the notice. Which key saves which, and to what file, is only tested.
 
 ### Where the proofs stop
 - They're about the ranking, the list of uses, the offers and the notice as data. Putting those into words, and onto the screen or the disk, is only tested.
