@@ -81,7 +81,7 @@ These hold for any number of judges and candidates.
 
 **The notice**
 - The names chosen for it are the current names of exactly those whom the Offers screen has as offered or waiting, in the same groups and order. Nobody who has withdrawn is among them.
-- There's no notice while the ranking is provisional, or nobody is offered or waiting. Otherwise there always is one. Finding out that the ranking is provisional is only tested.
+- No new notice is made while the ranking is provisional, or nobody is offered or waiting. Otherwise one is always made, though saving it may fail or be refused. Finding out that the ranking is provisional is only tested.
 - The names are chosen afresh each time that it's saved. That the file then has those names and gives away nothing else, such as a judge or a score, is only tested.
 
 **Editing**
