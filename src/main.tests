@@ -1003,3 +1003,52 @@ test "a notice whose save failed at a sync is still known after a correction" wi
     expect notice_on_disk() == "AUDITION RESULTS\n\nOffered a place\n  Yunah\n"
   })
 }
+
+const stale_notice = "jury: ranking-notice.txt doesn't match the jury."
+const stale_ranking = "jury: ranking.txt doesn't match the jury."
+
+// The jury's file already has 2 offers and a waiting list of 2, and the Offers screen is open.
+fn start_with_offers() -> HostProcess {
+  var jury = jury_json.decode(sample_jury)
+  jury.set_offers(2)
+  jury.set_waiting_list(2)
+  write_file("jury.json", jury_json.encode(jury))
+  start_at_offers()
+}
+
+fn start_at_offers() -> HostProcess {
+  program = start()
+  _ = after(program, "6")
+  program
+}
+
+test "leaving with a notice that offers a place to someone who has withdrawn gives a warning"
+    with scenarios {
+  on_a_machine(() => {
+    program = start_with_offers()
+    expect after(program, "p{to_row(1)}xs").contains(saved_notice) and quit(program) == 0
+    expect said(program).contains(stale_notice) and not said(program).contains(stale_ranking)
+    expect notice_on_disk() == sample_notice
+  })
+}
+
+test "a late candidate puts both files out of date, though p would save nothing" with scenarios {
+  on_a_machine(() => {
+    program = start_with_offers()
+    program.type_text("sp1aZoe\r\x03")
+    expect program.wait_for_exit(5s) == 130
+    expect said(program).contains(stale_notice) and said(program).contains(stale_ranking)
+  })
+}
+
+test "there's no warning of a notice that's missing or up to date, or of another kind of file"
+    with scenarios {
+  on_a_machine(() => {
+    if each(none, some(sample_notice), some("eggs")) is some(text) {
+      write_file("ranking-notice.txt", text)
+    }
+
+    program = start_with_offers()
+    expect quit(program) == 0 and not said(program).contains("jury: ")
+  })
+}
