@@ -431,6 +431,10 @@ fn meddled(contents: Text?, history: [Text], edit rng: random.Rng) -> Text? {
   }
 }
 
+fn leave_in(name: Str, contents: Text?) {
+  if contents is some(text) { write_file(name, text) } else { remove_file(name) }
+}
+
 const saving_keys: List<Text> = ["s", "s", "s", "s", "y", "y", "n", "\x1b", "J", "K", "l", "u"]
 
 fn check_drawn_run(seed: u32) {
@@ -451,11 +455,7 @@ fn check_drawn_run(seed: u32) {
         }
         1..=4 => {
           expected.contents = meddled(expected.contents, history, edit rng)
-          if expected.contents is some(text) {
-            write_file("ranking.txt", text)
-          } else {
-            remove_file("ranking.txt")
-          }
+          leave_in("ranking.txt", expected.contents)
         }
         else => {
           key = saving_keys[rng.below(saving_keys.size)]
@@ -1050,5 +1050,67 @@ test "there's no warning of a notice that's missing or up to date, or of another
 
     program = start_with_offers()
     expect quit(program) == 0 and not said(program).contains("jury: ")
+  })
+}
+
+// Returns what someone else might leave in the notice's file. `history` has each notice that the
+// jury has had.
+fn meddled_notice(history: [Text], edit rng: random.Rng) -> Text? {
+  earlier = history[rng.below(history.size)]
+  match rng.below(14) {
+    0 => none
+    1 => ""
+    2 => shopping_list
+    3 => "Piano\n{earlier}"
+    4 => earlier.replace("RESULTS", "RESULTS ARE DELAYED")
+    5 => two_offers
+    6 => earlier + note
+    7 => earlier.replace("\n", "\r\n")
+    8 => "AUDITION RESULTS"
+    9 => earlier.cut_last(' ').0
+    else => earlier
+  }
+}
+
+fn is_a_notice(text: Str) -> Bool { text.lines().first() == "AUDITION RESULTS" }
+
+// Each of these ends on the Offers screen. Some leave nothing for p to save.
+const offers_keys: List<Text> = [
+  "x", "jx", "kx", "u", "u", "o0\r", "o1\r", "o3\r", "w0\r", "w2\r", "2J6", "2lK6", "2\x7f6", "2x6",
+  "1r\x15Zoë\r\x1b6",
+]
+
+fn write_small_audition() {
+  var jury = jury_of("B A C E/D, C A B/DE, D A/BCE", 5)
+  jury.set_offers(2)
+  jury.set_waiting_list(1)
+  write_file("jury.json", jury_json.encode(jury))
+}
+
+test "leaving warns exactly if there's a notice that isn't what the Offers screen shows"
+    with scenarios {
+  set_time_limit(120s)
+  on_a_machine(() => {
+    write_small_audition()
+    var rng = random.new(u32(each(0..40))), history = List<Text>()
+    for _ in 0..5 {
+      program = start_at_offers()
+      history.push_unique(copied_out(screen(program)) else two_offers)
+      for _ in 0..rng.below(3) { _ = after(program, offers_keys[rng.below(offers_keys.size)]) }
+      current = copied_out(screen(program))
+      contents = if rng.below(4) == 0 { current } else { meddled_notice(history, edit rng) }
+      leave_in("ranking-notice.txt", contents)
+
+      exit_code = [0, 130, 143][rng.below(3)]
+      match exit_code {
+        0 => program.type_text("q")
+        130 => program.type_text("\x03")
+        else => program.signal(:term)
+      }
+
+      expect program.wait_for_exit(10s) == exit_code and notice_on_disk() == contents
+      is_stale = contents is some(text) and is_a_notice(text) and contents != current
+      expect program.stderr().contains(stale_notice) == is_stale
+    }
   })
 }
