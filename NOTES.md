@@ -94,7 +94,11 @@ an earlier run. The chair then has to move or delete that file.
   under a blank line and left out if it's empty. Names are the current ones, with no marks or notes,
   and the waiting list is numbered from 1.
 - While the ranking is provisional, or nobody is offered or waiting, `p` says so and saves nothing.
-  An earlier notice then stays as it was, and leaving gives no warning that one is out of date.
+  An earlier notice then stays as it was.
+- A file holds a notice if its first line is "AUDITION RESULTS", with or without a byte-order mark
+  or a CR. On leaving, the program warns if the notice's file holds one that isn't exactly what `p`
+  would save, also when `p` would save nothing. If it can't read the file, as with a link that leads
+  out of the folder, it says so. Neither changes the exit code.
 - `p` replaces only an empty file, or one that's laid out exactly as a notice and names only this
   jury's candidates: by their current or fixed names, or those that they had when this run began or
   when it saved a notice. Anything else, even a link, is refused with no question.

@@ -53,7 +53,7 @@ If either number is above 0 or anyone has withdrawn, the report has all of this 
       1. Noor Haddad
       2. Kofi Mensah
 
-Nothing is saved while the ranking is provisional, or nobody is offered or waiting. Only `p` changes the notice, so press it again after a withdrawal.
+Nothing is saved while the ranking is provisional, or nobody is offered or waiting. Only `p` changes the notice, so press it again after a withdrawal. When you leave, the program warns if the saved notice or ranking doesn't match the jury.
 
 `p` replaces an earlier notice, but not a file that holds anything else, or a notice that has a remark added or names a stranger to this jury. Move or delete such a file first. It goes by the layout and the names, so it does replace a notice in which this jury's candidates were only added, removed or rearranged by hand.
 

@@ -104,7 +104,7 @@ fn State.save_notice(edit self, ranking: cli.File) -> Text {
 
   path = notice_file.beside(ranking.setting())
     else return "{not_saved}: {ranking.text()} isn't the name of a file."
-  name = path.display().trim_prefix("./")
+  name = notice_file.name_of(path)
   @notice_file.save(path, results, @app.jury()) catch e {
     return match e {
       io.Error(problem) => "{not_saved}: {problem.unquoted().trim_prefix("./")}"
@@ -117,10 +117,22 @@ fn State.save_notice(edit self, ranking: cli.File) -> Text {
   "The notice is saved in {name}."
 }
 
-fn warn_if_out_of_date(app: App, file: cli.File) {
+fn warn_if_ranking_is_out_of_date(app: App, file: cli.File) {
   saved = ranking_file.read(file.path()) catch e { return Log.line("jury: {e}") }
   if saved is some(bytes) and bytes != report.as_text(app.jury(), app.sheet.ranking) {
     Log.line("jury: {file} doesn't match the jury. To save it again, run this and press s.")
+  }
+}
+
+fn warn_if_notice_is_out_of_date(app: App, ranking: cli.File) {
+  path = notice_file.beside(ranking.setting()) else return
+  is_out_of_date = notice_file.is_out_of_date(path, app.sheet) catch e {
+    return Log.line("jury: {e}")
+  }
+
+  if is_out_of_date {
+    name = system.unquoted_line(notice_file.name_of(path))
+    Log.line("jury: {name} doesn't match the jury. To save it again, run this and press 6 and p.")
   }
 }
 
@@ -182,6 +194,7 @@ fn main() -> u8 {
       io.report(1, "jury: not saved, so it's printed above: {system.unquoted_line(problem)}")
   }
 
-  warn_if_out_of_date(state.app, options.ranking)
+  warn_if_ranking_is_out_of_date(state.app, options.ranking)
+  warn_if_notice_is_out_of_date(state.app, options.ranking)
   exit_code
 }

@@ -12,7 +12,7 @@ pub table Refusal | message: Str {
   nobody_to_name  | "nobody is offered a place or waiting."
 }
 
-const title = "AUDITION RESULTS\n"
+const title = "AUDITION RESULTS"
 const offered_heading = "\nOffered a place\n"
 const waiting_heading = "\nWaiting list\n"
 
@@ -73,12 +73,18 @@ spec fn groups_agree(groups: [Group], jury: Jury, posted: Notice) -> Bool {
 }
 
 pub fn Notice.as_text(self) -> Text {
-  var text: Text = title
+  var text = "{title}\n"
   if not @offered.is_empty() { text += offered_heading }
   for name in @offered { text += "  {name}\n" }
   if not @waiting.is_empty() { text += waiting_heading }
   for at, name in @waiting { text += "  {at + 1}. {name}\n" }
   text
+}
+
+// This goes by the first line alone. An editor may have added a byte-order mark or a CR to it.
+pub fn is_notice(bytes: [u8]) -> Bool {
+  (first_line, _) = bytes.cut('\n')
+  first_line.utf8()?.trim_prefix("\u{feff}").trim_suffix("\r") == title
 }
 
 // Returns the names in a notice, or none if `as_text` couldn't have written just this text.
@@ -89,5 +95,5 @@ pub fn names_in(text: Str) -> List<Text>? {
     waiting: (below else "").lines().filter_map(line => copy try line.cut_text(". ").1),
   }
 
-  if text != title and found.as_text() == text { found.offered + found.waiting } else { none }
+  if text != "{title}\n" and found.as_text() == text { found.offered + found.waiting } else { none }
 }

@@ -42,3 +42,14 @@ test "the notice says what the slow model does" (seed: u32, count: CandidateCoun
     expect posted(audition.jury()) fails Refusal.nobody_to_name
   }
 }
+
+test "a file holds a notice if its first line is the title" {
+  for rest in ["", "\n", "\r\n", "\nReply by Friday."] {
+    expect is_notice("{each("", "\u{feff}")}AUDITION RESULTS{rest}")
+  }
+
+  expect is_notice(concat(["AUDITION RESULTS\n", [0xff]]))
+  for other in ["", "eggs", "AUDITION RESULTS 2027\n", "\nAUDITION RESULTS\n"] {
+    expect not is_notice(other)
+  }
+}

@@ -3,6 +3,8 @@ import io
 import system { Setting }
 import ./jury { Jury }
 import ./notice { Notice }
+import ./plain_file
+import ./worksheet { Worksheet }
 
 pub type HoldsSomethingElse {}
 
@@ -47,3 +49,19 @@ fn NoticeFile.is_own_work(self, bytes: [u8], jury: Jury) -> Bool {
       or jury.candidates.any(entry => entry.name == name or entry.fixed_name == name)
   })
 }
+
+// Returns whether the file holds a notice that isn't the jury's as it stands.
+pub fn is_out_of_date(path: Path, sheet: Worksheet) -> Bool {
+  plain_file.read(path) is some(bytes)
+    and notice.is_notice(bytes)
+    and not is_notice_of(sheet, bytes)
+}
+
+// No file matches a jury that has no notice to save.
+fn is_notice_of(sheet: Worksheet, bytes: [u8]) -> Bool {
+  results = Notice.new(sheet.jury.value, sheet.ranking) catch _ { return false }
+  bytes == results.as_text()
+}
+
+// Returns the name that the chair knows the file by.
+pub fn name_of(path: Path) -> Text { path.display().trim_prefix("./") }

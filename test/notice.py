@@ -23,10 +23,13 @@ def wait_for(keyboard, text):
 
 
 def press_p(ranking, expected):
+    """Returns what the program wrote to its standard error."""
     keyboard, terminal = pty.openpty()
     termios.tcsetwinsize(terminal, (24, 80))
     command = [os.environ["PROGRAM"], "jury.json", ranking]
-    program = subprocess.Popen(command, stdin=terminal, stdout=terminal, cwd="work")
+    program = subprocess.Popen(
+        command, stdin=terminal, stdout=terminal, stderr=subprocess.PIPE, cwd="work"
+    )
     try:
         wait_for(keyboard, b"Combined")
         os.write(keyboard, b"6o1\rp")
@@ -34,6 +37,7 @@ def press_p(ranking, expected):
         os.write(keyboard, b"q")
         wait_for(keyboard, b"\x1b[?1049l")  # The terminal is put back.
         assert program.wait(timeout=20) == 0
+        return program.stderr.read()
     finally:
         program.kill()
 
@@ -44,12 +48,12 @@ with open("work/jury.json", "w") as file:
     json.dump(JURY, file)
 
 for ranking in ["../2027.spring/piano", os.path.abspath("2027.spring/violin")]:
-    press_p(ranking, b"saved")
+    assert press_p(ranking, b"saved") == b""
     with open(os.path.join("work", ranking + "-notice")) as file:
         assert file.read() == "AUDITION RESULTS\n\nOffered a place\n  Ada\n"
 
 os.mkfifo("work/pipe-notice")
-press_p("pipe", b"wasn't")
+assert press_p("pipe", b"wasn't") == b""
 os.symlink("ranking.txt", "work/ranking-notice.txt")
 press_p("ranking.txt", b"wasn't")
 assert sorted(os.listdir("work")) == ["jury.json", "pipe-notice", "ranking-notice.txt"]
