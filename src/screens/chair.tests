@@ -3,7 +3,10 @@ import extra/term_ui as ui
 import extra/tui { Frame }
 import /src/app { App }
 import /src/jury { Jury }
+import /src/jury_json
 import /src/view
+
+const sample_jury: [u8] = embed "../../examples/piano.json"
 
 pub data Chair { app: App, session: ui.Session }
 
@@ -20,3 +23,7 @@ pub fn Chair.press(edit self, keys: Str) -> Text {
   @session.send_keys(keys, uses_alt: false)
   @render().text()
 }
+
+pub fn Chair.with_sample() -> Chair { Chair.new(jury_json.decode(sample_jury)) }
+
+pub fn Chair.ranked_names(self) -> List<Text> { @app.jury().names(@app.in_ranked_order()) }

@@ -65,3 +65,20 @@ test "undo takes back the last move that did something" {
   expect lanes_after("A B C", "jjj\r\ru") == "A B C"
   expect lanes_after("", "\r\x7fu") == ""
 }
+
+test "a judge only ranks their own student after Del" {
+  var chair = Chair.with_sample()
+  sample = copy chair.app.jury()
+  _ = chair.press("lllljjjjj")
+  for key in ["\r", " ", "="] {
+    screen = chair.press(key)
+    expect chair.app.jury() == sample and chair.ranked_names()[0] == "Yuna Park"
+    expect screen.contains("Mr. Silva abstains on Yuna Park. To rank them, press Del first.")
+  }
+
+  expect chair.press("u").contains("There's nothing to undo.")
+
+  _ = chair.press("\x1b[3~\r")
+  expect chair.app.jury().lanes[4].groups().last() == [2]
+  expect chair.ranked_names()[..3] == ["Emil Novak", "Noor Haddad", "Yuna Park"]
+}
