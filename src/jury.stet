@@ -73,6 +73,14 @@ pub spec fn keeps_order(before: Jury, after: Jury) -> Bool {
     }
 }
 
+// Says that no judge ranks someone whom they abstained on before. Removing a judge renumbers the
+// lanes, so that has its own claim, that the others are as they were.
+pub spec fn ranks_no_own_student(before: Jury, after: Jury) -> Bool {
+  after.lanes.size < before.lanes.size or every judge, lane in before.lanes, candidate: Size {
+    if lane.standing(candidate) is :abstained { not after.lanes[judge].is_ranked(candidate) }
+  }
+}
+
 spec fn can_tell_apart(a: Candidate, b: Candidate) -> Bool {
   name_key(a.name) != name_key(b.name)
     and name_key(a.name) != name_key(b.fixed_name)

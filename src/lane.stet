@@ -67,7 +67,8 @@ pub fn Lane.apply(edit self, candidate: Size, move: Move) {
   claim agree_except_on(self, old self, candidate)
   claim if move is :abstain { @standing(candidate) is :abstained }
 
-  // A judge's own student isn't ranked by accident.
+  // No move ranks a judge's own student, and nobody else is ranked by accident.
+  claim if (old self).standing(candidate) is :abstained { not @is_ranked(candidate) }
   claim if move is not :to_bottom | :tie and not (old self).is_ranked(candidate) {
     not @is_ranked(candidate)
   }

@@ -1,5 +1,5 @@
 // A jury that's being edited, with its ranking and the versions that undo goes back to.
-import ./jury { Jury, Refusal, keeps_order }
+import ./jury { Jury, Refusal, keeps_order, ranks_no_own_student }
 import ./ranking { Ranking, rank }
 import ./tally { is_in_running }
 
@@ -21,6 +21,9 @@ pub type Worksheet {
 
   // With each action that the screens pass, a fixed order stays fixed and as it was.
   claim every method except [undo] { keeps_order((old @jury).value, @jury.value) }
+
+  // Only undo can turn an abstention straight into a vote.
+  claim every method except [undo] { ranks_no_own_student((old @jury).value, @jury.value) }
 
   // Whoever has been ranked is out of undo's reach, and stays so even if that ranking is undone.
   claim ranks_only_first(@jury.value, @settled_count())
