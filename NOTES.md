@@ -28,6 +28,7 @@ an earlier run. The chair then has to move or delete that file.
 13. A notice of the results, when it's saved, names exactly those whom the Offers screen shows as
     offered or waiting, in the same groups and order.
 14. It gives away nothing else: no judge, no score and no other candidate.
+15. Only undo can turn an abstention straight into a vote.
 
 ## Other rules
 - A majority's strength is its margin, so 3–0 is stronger than 5–3, and 2–0 and 5–3 are equal.
@@ -41,6 +42,8 @@ an earlier run. The chair then has to move or delete that file.
   if any use made a difference, and otherwise "Every tie-break order gives this ranking."
 - A candidate whom a judge hasn't placed yet counts as an abstention. The ranking can still be
   saved, and is marked PROVISIONAL unless every such candidate has withdrawn.
+- On someone under "Abstains on", `Enter`, the space bar and `=` change nothing, and say to press
+  `Del` first.
 - Once the tie-break order is fixed, a new candidate goes to its end and is marked as late. Nobody
   can be removed, and the Roster's `x` points to the Offers screen, where they can be withdrawn.
 - Withdrawing is refused until that order is fixed. A withdrawn candidate stays in the lanes, the

@@ -87,7 +87,8 @@ These hold for any number of judges and candidates.
 **Editing**
 - No lane has anything in it until the tie-break order is fixed. From then on it stays fixed, and each candidate keeps their spot, the name that they were fixed with, and their late mark or lack of one. A late candidate can join the end. Undo can take only such a one away again, and never once a judge has ranked them, even if that ranking is undone first.
 - No name, whether current or fixed, belongs to two candidates. So renaming can't swap them.
-- Moving a candidate in a lane changes no other lane, and nothing that this judge said about the others. Someone who isn't ranked in it, such as the judge's own student, only becomes so by being ranked last or tied, and never by a move up or down.
+- Moving a candidate in a lane changes no other lane, and nothing that this judge said about the others. Someone who isn't ranked in it only becomes so by being ranked last or tied, and never by a move up or down.
+- Only undo can turn an abstention straight into a vote. Otherwise a judge's own student has to be unplaced first.
 - Editing the roster changes no judge's ranking, except that removing a judge removes theirs. A new judge's lane is empty.
 - The groups that a lane is shown and saved as have the same candidates, order and ties as are counted.
 - After every change or undo, the ranking is the count of the lanes as they stand, and the Reasoning and Offers screens are up to date with it.

@@ -11,7 +11,7 @@ pub type Move =
   | to_bottom  // alone, below everyone who's ranked
   | up         // out of a tie, or else past the group above
   | down       // out of a tie, or else past the group below
-  | tie        // into the group above, which is the last group for someone who isn't ranked
+  | tie        // into the group above, which is the last group for someone who is unplaced
   | abstain
   | unplace
 
@@ -61,7 +61,12 @@ pub fn Lane.candidates_with(self, standing: Standing, candidate_count: Size) -> 
   found
 }
 
-// A move that has nowhere to go, such as up from the top, does nothing.
+// An abstention has to be taken back before that candidate can be ranked.
+pub fn Lane.refuses(self, candidate: Size, move: Move) -> Bool {
+  @standing(candidate) is :abstained and move is :to_bottom | :tie
+}
+
+// A move that's refused, or has nowhere to go, such as up from the top, does nothing.
 pub fn Lane.apply(edit self, candidate: Size, move: Move) {
   // What the judge said about everyone else stays as it was.
   claim agree_except_on(self, old self, candidate)
@@ -72,6 +77,8 @@ pub fn Lane.apply(edit self, candidate: Size, move: Move) {
   claim if move is not :to_bottom | :tie and not (old self).is_ranked(candidate) {
     not @is_ranked(candidate)
   }
+
+  if @refuses(candidate, move) { return }
 
   levels = @levels()
   own: Int? = if @standing(candidate) is :ranked(level) { level } else { none }

@@ -138,7 +138,14 @@ fn change_lane(edit app: App, step: Int) {
 // Once a candidate has been placed, the cursor goes on to another who is waiting.
 fn arrange(edit app: App, move: Move) {
   (judge, candidate) = (app.judge, app.candidate)
-  was_unplaced = app.jury().lanes[judge].standing(candidate) is :unplaced
+  lane = app.jury().lanes[judge]
+  if lane.refuses(candidate, move) {
+    name = app.jury().name(candidate)
+    app.notice = "{lane.judge} abstains on {name}. To rank them, press Del first."
+    return
+  }
+
+  was_unplaced = lane.standing(candidate) is :unplaced
   if not app.change(jury => jury.arrange(judge, candidate, move)) or not was_unplaced { return }
 
   waiting = app.jury().lanes[judge].candidates_with(:unplaced, app.jury().candidates.size)
