@@ -1114,3 +1114,85 @@ test "leaving warns exactly if there's a notice that isn't what the Offers scree
     }
   })
 }
+
+const notice_question =
+  "ranking-notice.txt holds a different notice, or has been edited. Replace it?"
+
+const notice_without_emil = """
+  AUDITION RESULTS
+
+  Offered a place
+    Yuna Park
+    Noor Haddad
+
+  Waiting list
+    1. Kofi Mensah
+    2. Tomás Reis
+
+  """
+
+test "a notice that has been edited is only replaced after a yes" with scenarios {
+  on_a_machine(() => {
+    program = start_with_offers()
+    expect after(program, "p").contains(notice_saved)
+    edited = sample_notice.replace("Emil Novak\n", "Emil Novak\n  Alice Brandt\n")
+    write_file("ranking-notice.txt", edited)
+    asking = after(program, "p")
+    expect notice_on_disk() == edited and asking.contains(notice_question)
+    for key in ["\r", "s", "p", "q"] { expect after(program, key) == asking }
+    expect after(program, "n").contains("The notice wasn't saved.") and notice_on_disk() == edited
+
+    expect after(program, "p").contains(notice_question)
+    edited_twice = edited + "Reply by Friday.\n"
+    write_file("ranking-notice.txt", edited_twice)
+    expect after(program, "y").contains(notice_question) and notice_on_disk() == edited_twice
+    expect after(program, "y").contains(notice_saved) and notice_on_disk() == sample_notice
+    expect read_file("ranking.txt") is none
+
+    expect after(program, "{to_row(1)}xp").contains(notice_saved)
+    expect notice_on_disk() == notice_without_emil
+
+    write_file("ranking-notice.txt", "eggs")
+    refused = after(program, "p")
+    expect refused.contains(notice_refused) and not refused.contains(notice_question)
+    expect notice_on_disk() == "eggs"
+  })
+}
+
+test "a notice that an earlier run left out of date is replaced after a yes" with scenarios {
+  on_a_machine(() => {
+    first = start_with_offers()
+    expect after(first, "p{to_row(1)}xs").contains(saved_notice) and quit(first) == 0
+
+    second = start_at_offers()
+    asking = after(second, "p")
+    expect notice_on_disk() == sample_notice and asking.contains(notice_question)
+    expect after(second, "y").contains(notice_saved) and notice_on_disk() == notice_without_emil
+    expect quit(second) == 0 and second.stderr().is_empty()
+  })
+}
+
+test "so is one with a misspelled name" with scenarios {
+  on_a_machine(() => {
+    first = start_with_offers()
+    expect after(first, "1r\x15Nour Hadad\r6p").contains(notice_saved)
+    first.type_text("1r\x15Nour Haddad\r")
+    expect quit(first) == 0
+
+    second = start_at_offers()
+    expect after(second, "p").contains(notice_question)
+    expect after(second, "y").contains(notice_saved)
+    expect notice_on_disk() == sample_notice.replace("1. Noor Haddad", "1. Nour Haddad")
+  })
+}
+
+test "p asks before it replaces a newer notice from a second copy" with scenarios {
+  on_a_machine(() => {
+    (first, second) = (start_with_offers(), start_at_offers())
+    expect after(first, "{to_row(1)}xp").contains(notice_saved)
+    asking = after(second, "p")
+    expect notice_on_disk() == notice_without_emil and asking.contains(notice_question)
+    expect after(second, "\x1b").contains("The notice wasn't saved.")
+    expect notice_on_disk() == notice_without_emil
+  })
+}
