@@ -376,44 +376,54 @@ fn report_of_saved_jury() -> Text { report_of(jury_json.decode(read_file("jury.j
 
 const shopping_list = "shopping list"
 
-// What the ranking's file should hold, and what the chair should be asked, in the ticket's words.
+table Document | key: Str | asking: Str     | saved: Str {
+  ranking      | "s"      | question        | saved_notice
+  notice       | "p"      | notice_question | notice_saved
+}
+
+fn Document.could_be(self, text: Str) -> Bool {
+  if self is :notice { is_a_notice(text) } else { not text.starts_with(shopping_list) }
+}
+
+// What a document's file should hold, and what the chair should be asked, in the tickets' words.
 type ExpectedFile {
+  document: Document,
   contents: Text? = none,
-  at_opening: Text,
+  at_opening: Text?,
   last_saved: Text? = none,
   // What the file held when the question that's open was asked.
   asked_about: Text? = none,
 }
 
 // Each of these returns what the screen should then say.
-fn ExpectedFile.press_s(edit self, current: Text) -> Str {
+fn ExpectedFile.press_save(edit self, current: Text) -> Str {
   if @contents is none or [some(""), current, @last_saved, @at_opening].has(@contents) {
     return @replace_with(current)
   }
 
-  if @contents is some(text) and text.starts_with(shopping_list) { return "holds something else" }
+  if @contents is some(text) and not @document.could_be(text) { return "holds something else" }
   @asked_about = @contents
-  question
+  @document.asking
 }
 
 fn ExpectedFile.press_y(edit self, current: Text) -> Str {
-  if @asked_about.take() == @contents { @replace_with(current) } else { @press_s(current) }
+  if @asked_about.take() == @contents { @replace_with(current) } else { @press_save(current) }
 }
 
 fn ExpectedFile.replace_with(edit self, current: Text) -> Str {
   (@contents, @last_saved) = (current, current)
-  saved_notice
+  @document.saved
 }
 
-fn ExpectedFile.press(edit self, key: Str, current: Text) -> Str {
+fn ExpectedFile.press(edit self, key: Str, current: Text) -> Text {
   if @asked_about is none {
-    return if key == "s" { @press_s(current) } else { "" }
+    return if key == @document.key { @press_save(current) } else { "" }
   }
 
   if key == "y" { return @press_y(current) }
-  if key is not "n" | "\x1b" { return question }
+  if key is not "n" | "\x1b" { return @document.asking }
   @asked_about = none
-  "The ranking wasn't saved."
+  "The {@document.name} wasn't saved."
 }
 
 // Returns what someone else might leave in the file. `history` has each ranking that the jury has
@@ -441,7 +451,7 @@ fn check_drawn_run(seed: u32) {
   on_a_machine(() => {
     write_file("jury.json", jury_json.encode(jury_of("B A C, C A B", 3)))
     var rng = random.new(seed), history: List<Text> = [report_of_saved_jury()]
-    var program = start(), expected = ExpectedFile { at_opening: history[0] }
+    var program = start(), expected = ExpectedFile { document: :ranking, at_opening: history[0] }
     for _ in 0..40 {
       match rng.below(16) {
         0 => {
@@ -449,6 +459,7 @@ fn check_drawn_run(seed: u32) {
           expect program.wait_for_exit(5s) == 130
           program = start()
           expected = ExpectedFile {
+            document: :ranking,
             contents: expected.contents,
             at_opening: report_of_saved_jury(),
           }
@@ -1057,7 +1068,7 @@ test "there's no warning of a notice that's missing or up to date, or of another
 // jury has had.
 fn meddled_notice(history: [Text], edit rng: random.Rng) -> Text? {
   earlier = history[rng.below(history.size)]
-  match rng.below(14) {
+  match rng.below(16) {
     0 => none
     1 => ""
     2 => shopping_list
@@ -1068,6 +1079,7 @@ fn meddled_notice(history: [Text], edit rng: random.Rng) -> Text? {
     7 => earlier.replace("\n", "\r\n")
     8 => "AUDITION RESULTS"
     9 => earlier.cut_last(' ').0
+    10 => earlier.replace("Ben", "Eva")
     else => earlier
   }
 }
@@ -1195,4 +1207,50 @@ test "p asks before it replaces a newer notice from a second copy" with scenario
     expect after(second, "\x1b").contains("The notice wasn't saved.")
     expect notice_on_disk() == notice_without_emil
   })
+}
+
+const answer_keys: List<Text> = ["y", "y", "y", "n", "\x1b", "\r", "s", "p", "x", "q"]
+
+fn check_drawn_notices(seed: u32) {
+  write_small_audition()
+  var rng = random.new(seed), program = start_at_offers(), current = copied_out(screen(program))
+  var expected = ExpectedFile { document: :notice, at_opening: current }, history = List<Text>()
+  for _ in 0..40 {
+    history.push_unique(current else two_offers)
+    is_asking = expected.asked_about is not none
+    match rng.below(16) {
+      0 => {
+        program.type_text("\x03")
+        expect program.wait_for_exit(5s) == 130
+        program = start_at_offers()
+        expected = ExpectedFile {
+          document: :notice,
+          contents: expected.contents,
+          at_opening: current,
+        }
+      }
+      1..=4 => {
+        expected.contents = meddled_notice(history, edit rng)
+        leave_in("ranking-notice.txt", expected.contents)
+      }
+      5..=9 if not is_asking => {
+        current = copied_out(after(program, offers_keys[rng.below(offers_keys.size)]))
+      }
+      else => {
+        key = if is_asking { answer_keys[rng.below(answer_keys.size)] } else { "p" }
+        message = if current is some(text) { expected.press(key, text) } else { "wasn't saved: " }
+        shown = after(program, key)
+        expect notice_on_disk() == expected.contents and shown.contains(message)
+        expect shown.contains(notice_question) == (message == notice_question)
+      }
+    }
+
+    expect notice_on_disk() == expected.contents and read_file("ranking.txt") is none
+  }
+}
+
+test "whoever writes the notice's file, p only replaces its own work or what got a yes"
+    with scenarios {
+  set_time_limit(120s)
+  on_a_machine(() => check_drawn_notices(u32(each(0..100))))
 }
