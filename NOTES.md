@@ -1,12 +1,5 @@
 # Notes
 
-## Open question
-Should `p` replace whatever has the notice's name? The ticket says that it replaces the notice, and
-rule 7 says that no work is lost without warning and no other file is overwritten. So for now it
-refuses a notice that has been added to, or that names a stranger to this jury. The price is that it
-also refuses its own notice if a name in it was a correction, which was changed again or undone in
-an earlier run. The chair then has to move or delete that file.
-
 ## What must always hold
 1. A judge who abstains on a candidate affects no comparison involving that candidate.
 2. Anyone who beats every rival head to head comes first.
@@ -29,6 +22,8 @@ an earlier run. The chair then has to move or delete that file.
     offered or waiting, in the same groups and order.
 14. It gives away nothing else: no judge, no score and no other candidate.
 15. Only undo can turn an abstention straight into a vote.
+16. Nothing that someone changed in a notice, and no other jury's notice, is replaced unless the
+    chair said yes to replacing just that.
 
 ## Other rules
 - A majority's strength is its margin, so 3–0 is stronger than 5–3, and 2–0 and 5–3 are equal.
@@ -102,9 +97,11 @@ an earlier run. The chair then has to move or delete that file.
   or a CR. On leaving, the program warns if the notice's file holds one that isn't exactly what `p`
   would save, also when `p` would save nothing. If it can't read the file, as with a link that leads
   out of the folder, it says so. Neither changes the exit code.
-- `p` replaces only an empty file, or one that's laid out exactly as a notice and names only this
-  jury's candidates: by their current or fixed names, or those that they had when this run began or
-  when it saved a notice. Anything else, even a link, is refused with no question.
+- `p` saves at once only if the notice's file is missing or empty, or holds exactly the notice that
+  would be saved now, the one that this run last saved, or that of the jury as this run opened it.
+- If it holds any other notice, `p` asks. The answers, and what a yes covers, are as for `s`. Any
+  other file, or a link, is refused with no question.
+- For both `s` and `p`, a save that failed uses up its yes, and doesn't count as the last one saved.
 - On the Offers screen, a message goes below the key hints, and doesn't take the place of any.
 - The exit code is 0 after `q`, 130 after Ctrl-C, 2 for a wrong command line, and 1 if the jury
   couldn't be read or saved or there's no terminal.

@@ -55,7 +55,7 @@ If either number is above 0 or anyone has withdrawn, the report has all of this 
 
 Nothing is saved while the ranking is provisional, or nobody is offered or waiting. Only `p` changes the notice, so press it again after a withdrawal. When you leave, the program warns if the saved notice or ranking doesn't match the jury.
 
-`p` replaces an earlier notice, but not a file that holds anything else, or a notice that has a remark added or names a stranger to this jury. Move or delete such a file first. It goes by the layout and the names, so it does replace a notice in which this jury's candidates were only added, removed or rearranged by hand.
+If the file holds a different notice, or one that has been edited, `p` asks first, as `s` does. It doesn't ask about the notice that this run last saved, or that of the jury as you opened it. A link, or a file whose first line isn't "AUDITION RESULTS", is never replaced, so move or delete it first.
 
 ## What's proved
 These hold for any number of judges and candidates.
@@ -113,6 +113,6 @@ These hold for any number of judges and candidates.
 - The "Not offered" and "Withdrawn" groups, the note on how many judges ranked someone, and the wording of the Offers screen and the OFFERS section. These are compared with a slow model too, as is the rest of the report after a withdrawal. When the ranking is provisional, and what's accepted as a number, are tested by example.
 - That each key moves a candidate to the right spot, that undo takes back the last change, that a fair name is accepted, and the rest of the screens.
 - Reading and saving, and that a save replaces nothing that it shouldn't. The tests include a full disk, one that drops out during a save, a pipe in place of a file, a signal, a power cut and two copies running at once.
-- When `s` asks, and what a yes covers. Drawn runs of keys, restarts and outside edits are compared with a model. The file is checked again during the save, but what another program writes in the instant before it's replaced can still be lost.
-- The notice's wording, its file's name, and what `p` will replace. The text is compared with a slow model's, and with the Offers screen after drawn runs of keys. Since the notice may go in any folder, the limits in package.stet don't restrict where the program writes.
+- When `s` or `p` asks, what a yes covers, and the warnings on leaving. Drawn runs of keys, restarts and outside edits are compared with a model. The file is checked again during the save, but what another program writes in the instant before it's replaced can still be lost.
+- The notice's wording, and its file's name. The text is compared with a slow model's, and with the Offers screen after drawn runs of keys. Since the notice may go in any folder, the limits in package.stet don't restrict where the program writes.
 - Size. With 200 candidates and 15 judges, each key took under a tenth of a second.

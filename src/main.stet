@@ -8,11 +8,12 @@ import system
 import terminal
 import extra/term_ui as ui
 import ./app { App }
+import ./document_file { Contents }
 import ./jury_file { JuryFile }
 import ./jury_json
 import ./notice { Notice }
 import ./notice_file { NoticeFile }
-import ./ranking_file { Contents, RankingFile }
+import ./ranking_file { RankingFile }
 import ./report
 import ./view
 
@@ -35,13 +36,17 @@ const save_interval = 200ms
 // With `uses_alt`, a key that came just after Esc would be lost.
 const screen_options = ui.Options { uses_mouse: false, uses_alt: false }
 
+type Document = ranking | notice
+
+// The chair is being asked whether to replace a file, which held these contents.
+type Question { document: Document, file_name: Text, contents: Contents }
+
 type State {
   app: App,
   file: JuryFile,
   ranking_file: RankingFile,
   notice_file: NoticeFile,
-  // While the chair is being asked whether to replace the ranking's file, this is what it held.
-  asked_about: Contents? = none,
+  question: Question? = none,
 }
 
 // After a failure, it isn't known what the file would hold after a power cut.
@@ -66,9 +71,9 @@ fn State.save_ranking(edit self, file: cli.File, approved: Contents? = none) {
   @ranking_file.save(report.as_text(@app.jury(), @app.sheet.ranking), approved) catch e {
     reason = match e {
       io.Error(problem) => problem.unquoted()
-      ranking_file.Refusal(:holds_something_else) => "{file.text()} holds something else."
-      ranking_file.Refusal(:holds_different_ranking(contents)) => {
-        @asked_about = contents
+      document_file.Refusal(:holds_something_else) => "{file.text()} holds something else."
+      document_file.Refusal(:holds_different_version(contents)) => {
+        @question = Question { document: :ranking, file_name: file.text(), contents }
         return
       }
     }
@@ -81,15 +86,7 @@ fn State.save_ranking(edit self, file: cli.File, approved: Contents? = none) {
   @app.notice = "The {kind} ranking is saved in {file.text()}."
 }
 
-fn State.show_question(edit self, file: cli.File) {
-  if @asked_about is none { return }
-  is_yes = view.ask_to_replace(file.text()) else return
-  contents = @asked_about.take()
-  if is_yes { @save_ranking(file, contents) } else { @app.notice = "The ranking wasn't saved." }
-}
-
-// Returns what to tell the chair.
-fn State.save_notice(edit self, ranking: cli.File) -> Text {
+fn State.save_notice(edit self, ranking: cli.File, approved: Contents? = none) {
   claim never uses files except [NoticeFile.save]
 
   // What's saved is the notice of the jury as it stands.
@@ -99,22 +96,44 @@ fn State.save_notice(edit self, ranking: cli.File) -> Text {
 
   not_saved = "The notice wasn't saved"
   results = Notice.new(@app.jury(), @app.sheet.ranking) catch refusal {
-    return "{not_saved}: {refusal.message}"
+    @app.notice = "{not_saved}: {refusal.message}"
+    return
   }
 
-  path = notice_file.beside(ranking.setting())
-    else return "{not_saved}: {ranking.text()} isn't the name of a file."
+  path = notice_file.beside(ranking.setting()) else {
+    @app.notice = "{not_saved}: {ranking.text()} isn't the name of a file."
+    return
+  }
+
   name = notice_file.name_of(path)
-  @notice_file.save(path, results, @app.jury()) catch e {
-    return match e {
-      io.Error(problem) => "{not_saved}: {problem.unquoted().trim_prefix("./")}"
-      notice_file.HoldsSomethingElse(_) => {
-        "{not_saved}: {name} holds something else, or has been edited. Move or delete it first."
+  @notice_file.save(path, results, approved) catch e {
+    reason = match e {
+      io.Error(problem) => copy problem.unquoted().trim_prefix("./")
+      document_file.Refusal(:holds_something_else) => {
+        "{name} holds something else. Move or delete it first."
+      }
+      document_file.Refusal(:holds_different_version(contents)) => {
+        @question = Question { document: :notice, file_name: name, contents }
+        return
       }
     }
+
+    @app.notice = "{not_saved}: {reason}"
+    return
   }
 
-  "The notice is saved in {name}."
+  @app.notice = "The notice is saved in {name}."
+}
+
+fn State.show_question(edit self, ranking: cli.File) {
+  asked = @question else return
+  is_yes = view.ask_to_replace(asked.document.name, asked.file_name) else return
+  @question = none
+  match asked.document {
+    _ if not is_yes => @app.notice = "The {asked.document.name} wasn't saved."
+    :ranking => @save_ranking(ranking, asked.contents)
+    :notice => @save_notice(ranking, asked.contents)
+  }
 }
 
 fn warn_if_ranking_is_out_of_date(app: App, file: cli.File) {
@@ -146,7 +165,7 @@ fn run_on_screen(edit state: State, options: Options) -> ui.Ending {
       view.show(edit draft.app)
       if ui.is_pressed(:char('s')) { draft.save_ranking(options.ranking) }
       if draft.app.screen is :offers and ui.is_pressed(:char('p')) {
-        draft.app.notice = draft.save_notice(options.ranking)
+        draft.save_notice(options.ranking)
       }
 
       draft.show_question(options.ranking)
@@ -174,7 +193,7 @@ fn main() -> u8 {
   app = App.new(file.jury.value)
   var state = State {
     ranking_file: RankingFile.new(options.ranking.path(), app.sheet),
-    notice_file: NoticeFile.new(app.jury()),
+    notice_file: NoticeFile.new(app.sheet),
     app,
     file,
   }

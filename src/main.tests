@@ -376,18 +376,18 @@ fn report_of_saved_jury() -> Text { report_of(jury_json.decode(read_file("jury.j
 
 const shopping_list = "shopping list"
 
-table Document | key: Str | asking: Str     | saved: Str {
-  ranking      | "s"      | question        | saved_notice
-  notice       | "p"      | notice_question | notice_saved
+table Output | key: Str | asking: Str     | saved: Str {
+  ranking    | "s"      | question        | saved_notice
+  notice     | "p"      | notice_question | notice_saved
 }
 
-fn Document.could_be(self, text: Str) -> Bool {
+fn Output.could_be(self, text: Str) -> Bool {
   if self is :notice { is_a_notice(text) } else { not text.starts_with(shopping_list) }
 }
 
 // What a document's file should hold, and what the chair should be asked, in the tickets' words.
 type ExpectedFile {
-  document: Document,
+  document: Output,
   contents: Text? = none,
   at_opening: Text?,
   last_saved: Text? = none,
@@ -964,11 +964,12 @@ test "p leaves a notice that has been added to, until it's out of the way" with 
     program = start_with_sample()
     expect after(program, "6o2\rp").contains(notice_saved)
     write_file("ranking-notice.txt", two_offers + note)
-    expect after(program, "w2\rp").contains(notice_refused)
+    expect after(program, "w2\rp").contains(notice_question)
       and notice_on_disk() == two_offers + note
 
     remove_file("ranking-notice.txt")
-    expect after(program, "p").contains(notice_saved) and notice_on_disk() == sample_notice
+    expect after(program, each("np", "y")).contains(notice_saved)
+      and notice_on_disk() == sample_notice
   })
 }
 
@@ -981,7 +982,7 @@ test "it leaves the jury's own file, if that has the notice's name" with scenari
   })
 }
 
-test "of two juries that save one notice at once, one is refused" with scenarios {
+test "of two juries that save one notice at once, one is asked" with scenarios {
   on_a_machine(() => {
     write_file("violin.json", jury_json.encode(jury_of("B A", 2)))
     piano = start_with_sample()
@@ -990,18 +991,14 @@ test "of two juries that save one notice at once, one is refused" with scenarios
     for program in [piano, violin] { program.type_text("p") }
     _ = tasks.sleep(1s)
 
-    (saved, refused) = if notice_on_disk() == two_offers {
-      (piano, violin)
-    } else {
-      (violin, piano)
-    }
+    (saved, asked) = if notice_on_disk() == two_offers { (piano, violin) } else { (violin, piano) }
 
-    expect screen(saved).contains(notice_saved) and screen(refused).contains(notice_refused)
+    expect screen(saved).contains(notice_saved) and screen(asked).contains(notice_question)
     expect notice_on_disk() == copied_out(screen(saved))
   })
 }
 
-test "a notice whose save failed at a sync is still known after a correction" with scenarios {
+test "a notice whose save failed at a sync doesn't count as the last one saved" with scenarios {
   on_a_machine(() => {
     program = start_with_sample()
     _ = after(program, "6o1\r1jjr\x15Yoona\r6")
@@ -1010,7 +1007,14 @@ test "a notice whose save failed at a sync is still known after a correction" wi
     expect after(program, "p").contains("The notice wasn't saved: ")
 
     main_host().edit_disk(disk => disk.syncs_before_failure = none)
-    expect after(program, "1r\x15Yunah\r6p").contains(notice_saved)
+    _ = after(program, "1r\x15Yunah\r6p")
+    if working_syncs == 1 {
+      // The save had already replaced the file.
+      expect screen(program).contains(notice_question)
+      _ = after(program, "y")
+    }
+
+    expect screen(program).contains(notice_saved)
     expect notice_on_disk() == "AUDITION RESULTS\n\nOffered a place\n  Yunah\n"
   })
 }

@@ -13,8 +13,6 @@ pub table Refusal | message: Str {
 }
 
 const title = "AUDITION RESULTS"
-const offered_heading = "\nOffered a place\n"
-const waiting_heading = "\nWaiting list\n"
 
 pub fn Notice.new(jury: Jury, ranking: Ranking) -> Notice {
   spec everyone = contenders_in(jury, ranking.places)
@@ -74,9 +72,9 @@ spec fn groups_agree(groups: [Group], jury: Jury, posted: Notice) -> Bool {
 
 pub fn Notice.as_text(self) -> Text {
   var text = "{title}\n"
-  if not @offered.is_empty() { text += offered_heading }
+  if not @offered.is_empty() { text += "\nOffered a place\n" }
   for name in @offered { text += "  {name}\n" }
-  if not @waiting.is_empty() { text += waiting_heading }
+  if not @waiting.is_empty() { text += "\nWaiting list\n" }
   for at, name in @waiting { text += "  {at + 1}. {name}\n" }
   text
 }
@@ -85,15 +83,4 @@ pub fn Notice.as_text(self) -> Text {
 pub fn is_notice(bytes: [u8]) -> Bool {
   (first_line, _) = bytes.cut('\n')
   first_line.utf8()?.trim_prefix("\u{feff}").trim_suffix("\r") == title
-}
-
-// Returns the names in a notice, or none if `as_text` couldn't have written just this text.
-pub fn names_in(text: Str) -> List<Text>? {
-  (above, below) = text.cut_text(waiting_heading)
-  found = Notice {
-    offered: above.lines().filter_map(line => copy try line.strip_prefix("  ")),
-    waiting: (below else "").lines().filter_map(line => copy try line.cut_text(". ").1),
-  }
-
-  if text != "{title}\n" and found.as_text() == text { found.offered + found.waiting } else { none }
 }

@@ -1,12 +1,9 @@
 // The file that the notice of the results is saved in.
-import io
 import system { Setting }
-import ./jury { Jury }
+import ./document_file { Contents }
 import ./notice { Notice }
 import ./plain_file
 import ./worksheet { Worksheet }
-
-pub type HoldsSomethingElse {}
 
 // Returns none if the ranking's path doesn't end in a name, as ".." doesn't.
 pub fn beside(ranking: Setting) -> Path? {
@@ -16,38 +13,26 @@ pub fn beside(ranking: Setting) -> Path? {
   ranking.parent_folder().inside("{ranking_name[..at]}-notice{ranking_name[at..]}")
 }
 
+// Returns the name that the chair knows the file by.
+pub fn name_of(path: Path) -> Text { path.display().trim_prefix("./") }
+
 pub type NoticeFile {
-  // A name may have been corrected since it went into a notice. These are the names that the
-  // candidates had when this run began, and those that it has saved.
-  earlier_names: Frozen<Set<Text>>,
+  // The jury as this run found it.
+  at_opening: Worksheet,
+  last_saved: Frozen<Text>? = none,
 }
 
-pub fn NoticeFile.new(at_opening: Jury) -> NoticeFile {
-  NoticeFile { earlier_names: Frozen.of(Set.of(at_opening.candidate_names())) }
+pub fn NoticeFile.new(take at_opening: Worksheet) -> NoticeFile { NoticeFile { at_opening } }
+
+pub fn NoticeFile.save(edit self, path: Path, results: Notice, approved: Contents?) {
+  text = results.as_text()
+  document_file.save(path, text, approved, notice.is_notice, bytes => @is_earlier_work(bytes))
+  @last_saved = Frozen.of(text)
 }
 
-// Replaces nothing but an empty file, or what could be an earlier notice of this jury's.
-pub fn NoticeFile.save(edit self, path: Path, results: Notice, jury: Jury) {
-  // This comes first, since a save can fail after it has replaced the file.
-  named = results.offered + results.waiting
-  @earlier_names.edit_value(names => names.extend(named))
-
-  io.update(path, existing => {
-    if existing is some(bytes) and not (bytes.is_empty() or @is_own_work(bytes, jury)) {
-      fail HoldsSomethingElse {}
-    }
-
-    results.as_text().into_bytes()
-  })
-}
-
-// The layout isn't enough, since a remark after a name reads as part of it.
-fn NoticeFile.is_own_work(self, bytes: [u8], jury: Jury) -> Bool {
-  names = notice.names_in(bytes.utf8() else return false) else return false
-  names.all(name => {
-    @earlier_names.has(name)
-      or jury.candidates.any(entry => entry.name == name or entry.fixed_name == name)
-  })
+// Returns whether this is one of the jury's own notices, with nothing added or changed.
+fn NoticeFile.is_earlier_work(self, bytes: [u8]) -> Bool {
+  @last_saved is some(saved) and bytes == saved.value or is_notice_of(@at_opening, bytes)
 }
 
 // Returns whether the file holds a notice that isn't the jury's as it stands.
@@ -62,6 +47,3 @@ fn is_notice_of(sheet: Worksheet, bytes: [u8]) -> Bool {
   results = Notice.new(sheet.jury.value, sheet.ranking) catch _ { return false }
   bytes == results.as_text()
 }
-
-// Returns the name that the chair knows the file by.
-pub fn name_of(path: Path) -> Text { path.display().trim_prefix("./") }

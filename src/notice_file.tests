@@ -1,4 +1,8 @@
+import io
 import system { FakeDisk }
+import ./app { App }
+import ./document_file { Refusal }
+import ./jury { Jury }
 import ./jury_json
 import ./model { CandidateCount }
 import ./offers_model { random_audition }
@@ -25,32 +29,53 @@ fn small_jury() -> Jury {
   jury
 }
 
+fn opened_with(take jury: Jury) -> NoticeFile { NoticeFile.new(App.new(jury).sheet) }
+
 // Saves the jury's notice, and checks that the file then holds it.
-fn NoticeFile.post(edit self, jury: Jury) {
+fn NoticeFile.post(edit self, jury: Jury, approved: Contents? = none) {
   results = Notice.new(jury, rank(jury.lanes, jury.candidates.size))
-  @save("notice.txt", results, jury)
+  @save("notice.txt", results, approved)
   expect io.read_text("notice.txt") == results.as_text()
 }
 
-test "an earlier run's notice is replaced, whoever was in it" (seed: u32, count: CandidateCount) {
-  io.save("notice.txt", random_audition(seed, count).slow_notice() else "")
-  var jury = jury_of("A/BCDEFGH", 8)
-  jury.set_offers(1)
-  var file = NoticeFile.new(jury)
-  file.post(jury)
+// Puts these bytes in the file, and checks that they're replaced after a yes, and not before.
+fn NoticeFile.check_asks(edit self, jury: Jury, bytes: [u8]) {
+  io.save("notice.txt", bytes)
+  contents: Contents = Frozen.of(copy bytes)
+  expect @post(jury) fails Refusal.holds_different_version(contents)
+  expect io.read("notice.txt") == bytes
+  @post(jury, contents)
 }
 
-test "so is one whose names have been corrected since" {
-  var jury = small_jury(), file = NoticeFile.new(jury)
-  file.post(jury)
+// Checks that these bytes aren't replaced, even after a yes.
+fn NoticeFile.check_refuses(edit self, jury: Jury, bytes: [u8]) {
+  io.save("notice.txt", bytes)
+  for approved in [none, some(Frozen.of(copy bytes))] {
+    expect @post(jury, approved) fails Refusal.holds_something_else
+    expect io.read("notice.txt") == bytes
+  }
+}
 
-  // The notice has the fixed name.
+test "another notice is replaced after a yes, whoever was in it" (
+  seed: u32,
+  count: CandidateCount,
+) {
+  var jury = small_jury()
+  jury.rename_candidate(0, "Zoe")
+  var file = opened_with(jury)
+  if random_audition(seed, count).slow_notice() is some(theirs) { file.check_asks(jury, theirs) }
+}
+
+test "a correction needs no yes if the notice is as this run found it or last saved it" {
+  var jury = small_jury(), file = opened_with(jury)
+  file.post(jury)
+  earlier = io.read("notice.txt")
+
   jury.rename_candidate(0, "Adah")
-  file = NoticeFile.new(jury)
-  file.post(jury)
+  file = opened_with(jury)
+  file.check_asks(jury, earlier)
 
-  // It has the name that this run began with, and then one that this run saved.
-  file = NoticeFile.new(jury)
+  file = opened_with(jury)
   for name in ["Aida", "Ida"] {
     jury.rename_candidate(0, name)
     file.post(jury)
@@ -60,21 +85,17 @@ test "so is one whose names have been corrected since" {
 test "a name may look like a part of the notice" {
   var jury = small_jury()
   jury.rename_candidate(each(0, 1), each("Waiting list", "1. J. S. Bach", "AUDITION RESULTS"))
-  var file = NoticeFile.new(small_jury())
+  var file = opened_with(small_jury())
   file.post(jury)
-  file = NoticeFile.new(small_jury())
+  file = opened_with(small_jury())
   file.post(jury)
 }
 
-test "any other file is left alone, even a notice with a remark, or another jury's" {
-  jury = small_jury()
-  plain = "AUDITION RESULTS\n\nOffered a place\n  Ada\n\nWaiting list\n  1. Ben\n"
+const plain = "AUDITION RESULTS\n\nOffered a place\n  Ada\n\nWaiting list\n  1. Ben\n"
+
+test "a notice with a remark, or another jury's, needs a yes" {
   others: List<Text> = [
-    "shopping list",
-    jury_json.encode(jury),
-    report.as_text(jury, rank(jury.lanes, 3)),
     "AUDITION RESULTS\n",
-    "Piano\n{plain}",
     "{plain}Reply by Friday.\n",
     plain.replace("Ada\n", "Ada\n  Reply by Friday.\n"),
     plain.replace("Ada", "Ada (accepted)"),
@@ -82,20 +103,31 @@ test "any other file is left alone, even a notice with a remark, or another jury
     plain.replace("Ada", "Yan").replace("Ben", "Zed"),
   ]
 
-  var file = NoticeFile.new(jury)
-  for other in others.map(text => copy text.bytes) + [[0xff]] {
-    io.save("notice.txt", other)
-    expect file.post(jury) fails HoldsSomethingElse {}
-    expect io.read("notice.txt") == other
-  }
+  var file = opened_with(small_jury())
+  for other in others { file.check_asks(small_jury(), other) }
 }
 
-test "a byte that's added anywhere to a notice is never lost" (spot: u8, byte: u8) {
-  var file = NoticeFile.new(small_jury())
+test "any other file is left alone" {
+  jury = small_jury()
+  others: List<Text> = [
+    "shopping list",
+    jury_json.encode(jury),
+    report.as_text(jury, rank(jury.lanes, 3)),
+    "Piano\n{plain}",
+  ]
+
+  var file = opened_with(jury)
+  for other in others.map(text => copy text.bytes) + [[0xff]] { file.check_refuses(jury, other) }
+}
+
+test "a byte that's added anywhere to a notice is never lost without a yes" (spot: u8, byte: u8) {
+  var file = opened_with(small_jury())
   file.post(small_jury())
   var edited = io.read("notice.txt")
   edited.insert(spot % (edited.size + 1), byte)
-  io.save("notice.txt", edited)
-  expect file.post(small_jury()) fails HoldsSomethingElse {}
-  expect io.read("notice.txt") == edited
+  if edited.starts_with("AUDITION RESULTS\n") or edited.starts_with("AUDITION RESULTS\r\n") {
+    file.check_asks(small_jury(), edited)
+  } else {
+    file.check_refuses(small_jury(), edited)
+  }
 }

@@ -1,5 +1,7 @@
+import io
 import system { FakeDisk }
 import ./app { App }
+import ./document_file { Refusal }
 import ./jury { Jury }
 import ./model { CandidateCount, lane_from, random_jury }
 import ./ranking { rank }
@@ -23,7 +25,7 @@ test "any jury's ranking is replaced after a yes, and not before" (
   io.save("ranking.txt", theirs)
   var file = opened_file()
   contents: Contents = Frozen.of(copy theirs.bytes)
-  expect file.save("new", none) fails Refusal.holds_different_ranking(contents)
+  expect file.save("new", none) fails Refusal.holds_different_version(contents)
   expect io.read_text("ranking.txt") == theirs
 
   file.save("new", contents)

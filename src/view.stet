@@ -50,10 +50,10 @@ pub fn show(edit app: App) {
 }
 
 // Draws the question over the screen. Returns none until the chair has said yes or no.
-pub fn ask_to_replace(file_name: Str) -> Bool? {
+pub fn ask_to_replace(document: Str, file_name: Str) -> Bool? {
   var answer: Bool? = none
-  ui.dialog("replace", "Save the ranking", width: :fit, () => {
-    ui.text("{file_name} holds a different ranking, or has been edited. Replace it?")
+  ui.dialog("replace", "Save the {document}", width: :fit, () => {
+    ui.text("{file_name} holds a different {document}, or has been edited. Replace it?")
     if ui.is_pressed(:char('y')) { answer = true }
     if ui.is_pressed(:char('n')) or ui.is_pressed(:escape) { answer = false }
     widgets.key_hints([("y", "replace it"), ("n", "leave it")])

@@ -57,3 +57,11 @@ assert press_p("pipe", b"wasn't") == b""
 os.symlink("ranking.txt", "work/ranking-notice.txt")
 press_p("ranking.txt", b"wasn't")
 assert sorted(os.listdir("work")) == ["jury.json", "pipe-notice", "ranking-notice.txt"]
+
+# If p asked about the notice that this link leads to, q would do nothing.
+with open("work/ranking.txt", "w") as file:
+    file.write("AUDITION RESULTS\n")
+assert b"jury: ranking-notice.txt doesn't match the jury." in press_p("ranking.txt", b"wasn't")
+assert os.path.islink("work/ranking-notice.txt")
+with open("work/ranking.txt") as file:
+    assert file.read() == "AUDITION RESULTS\n"
