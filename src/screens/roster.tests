@@ -64,3 +64,33 @@ test "a long list scrolls to the cursor" {
   expect screen.contains("↑ more") and screen.contains("↓ more")
   expect ui.highlighted_text(chair.render()).trim() == "1 Roster\n40 Player 40"
 }
+
+test "x asks before it removes a judge's lane" {
+  var chair = Chair.with_sample()
+  sample = copy chair.app.jury()
+  before = chair.press("1l")
+  asking = chair.press("x")
+  expect chair.app.jury() == sample
+  expect asking.contains("Remove Prof. Ito and their lane?")
+  expect asking.contains("Undo may not be able to bring the lane back.")
+  expect chair.press("\r xuqarfYN123456jkhl\t\x7f\x1b[B\x1b[200~y\x1b[201~") == asking
+  expect chair.press(each("n", "\x1b")) == before and chair.app.jury() == sample
+
+  expect chair.press("xy").contains("Prof. Ito is removed.") and chair.app.jury().lanes.size == 4
+  expect chair.ranked_names()[..3] == ["Emil Novak", "Noor Haddad", "Yuna Park"]
+  _ = chair.press("u")
+  expect chair.app.jury() == sample
+
+  expect chair.press("aDr. Lind\r\x1bx").contains("Dr. Lind is removed.")
+  expect chair.app.jury() == sample
+}
+
+test "undo says so if it stops at a late candidate" {
+  var chair = Chair.with_sample()
+  _ = chair.press("1aZoe\r\x1b2\r")
+  expect chair.app.jury().lanes[0].is_ranked(6)
+  expect chair.press("u").contains("Undone.") and not chair.app.jury().lanes[0].is_ranked(6)
+  expect chair.press("u")
+    .contains("Undo can't go back past the adding of a late candidate who has been ranked.")
+  expect chair.app.jury().name(6) == "Zoe"
+}
