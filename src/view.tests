@@ -97,3 +97,85 @@ test "a name of ordinary length is shown whole on every screen" (
   for key in ["1", "2", "3", "4", "5", "6"] { expect chair.press(key).contains(name) }
   for key in ["1", "2"] { expect chair.press(key).contains(judge) }
 }
+
+const judging_keys: List<Text> = [
+  "1", "1", "1", "2", "h", "l", "l", "j", "k", "x", "x", "x", "y", "y", "n", "\x1b", "\r", "\x7f",
+  "u",
+]
+
+// These lanes have votes, only an abstention, nothing, and a vote that was taken back.
+fn mixed_jury() -> Jury {
+  var jury = jury_of("A B, /A, , A, B/A, ", 2)
+  jury.arrange(3, 0, :unplace)
+  jury
+}
+
+fn has_said_anything(jury: Jury, judge: Size) -> Bool {
+  jury.lanes[judge].candidates_with(:unplaced, jury.candidates.size).size < jury.candidates.size
+}
+
+test "a lane with anything in it goes just when the chair says yes to removing that judge" {
+  set_time_limit(120s)
+  var rng = random.new(u32(each(0..40)))
+  var chair = Chair.new(mixed_jury()), asked_about: Size? = none
+  _ = chair.press("1l")
+  for _ in 0..60 {
+    key = judging_keys[rng.below(judging_keys.size)]
+    (before, judge) = (copy chair.app.jury(), chair.app.judge)
+    is_on_judge = chair.app.screen is :roster and chair.app.role is :judge and before.lanes.size > 0
+    screen = chair.press(key)
+
+    var expected = copy before
+    if asked_about is some(asked) {
+      if key == "y" { expected.remove_judge(asked) }
+      if key is "y" | "n" | "\x1b" { asked_about = none }
+      expect chair.app.jury() == expected
+    } else if key == "x" and is_on_judge {
+      if has_said_anything(before, judge) {
+        asked_about = judge
+      } else {
+        expected.remove_judge(judge)
+      }
+
+      expect chair.app.jury() == expected
+    } else {
+      expect before.judge_names().all(name => chair.app.jury().judge_names().has(name))
+    }
+
+    expect screen.contains("Remove ") == (asked_about is not none)
+    if asked_about is some(asked) {
+      expect screen.contains("Remove {before.lanes[asked].judge} ")
+    }
+  }
+}
+
+const undo_keys: List<Text> = ["u", "u", "u", "u", "\r", "\x7f", "x", "j", "k", "l", "h", "new"]
+
+test "undo goes back a change at a time, and says why it stops" {
+  set_time_limit(120s)
+
+  // Ben came late in an earlier run, so his adding isn't there to undo.
+  var jury = jury_of("A, ", 1)
+  jury.add_candidate("Ben")
+  var rng = random.new(u32(each(0..40)))
+  var chair = Chair.new(jury), history = List<Jury>(), ever_ranked = 0
+  for step in 0..60 {
+    key = undo_keys[rng.below(undo_keys.size)]
+    before = copy chair.app.jury()
+    screen = chair.press(if key == "new" { "1aLate {step}\r\x1b2" } else { key })
+    after = chair.app.jury()
+    if key != "u" {
+      if after != before { history.push(before) }
+      for place in chair.app.sheet.ranking.places {
+        ever_ranked = max(ever_ranked, place.candidate)
+      }
+    } else if history.is_empty() {
+      expect after == before and screen.contains("There's nothing to undo.")
+    } else if history[history.size - 1].candidates.size <= ever_ranked {
+      expect after == before
+      expect screen.contains("Undo can't go back past the adding of a late candidate")
+    } else {
+      expect after == history.pop() and screen.contains("Undone.")
+    }
+  }
+}
