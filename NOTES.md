@@ -24,6 +24,7 @@
 15. Only undo can turn an abstention straight into a vote.
 16. Nothing that someone changed in a notice, and no other jury's notice, is replaced unless the
     chair said yes to replacing just that.
+17. A judge whose lane has anything in it is removed only after a yes.
 
 ## Other rules
 - A majority's strength is its margin, so 3–0 is stronger than 5–3, and 2–0 and 5–3 are equal.
@@ -71,7 +72,11 @@
   file, such names mean the same person, and a list that has two of them is refused.
 - The two numbers and the withdrawals are kept with the jury, and can be undone like any change.
 - Undo goes back as far as the start of this run or the fixing of the order, whichever is later. It
-  can take back the adding of a late candidate, but stops there if a judge has ever ranked them.
+  can take back the adding of a late candidate, but stops there if a judge has ever ranked them, and
+  then says that's why.
+- `x` on a judge asks first if their lane has anyone ranked or abstained on, even someone who has
+  withdrawn. `y` removes them, `n` or `Esc` doesn't, and other keys do nothing. A judge with an
+  empty lane goes at once.
 - A third selected candidate replaces the second.
 - The jury's file is saved a fifth of a second after a change, and on leaving. A failure stays on
   the screen, and the save is tried again. If it still fails on leaving, the jury is printed.

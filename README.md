@@ -22,6 +22,8 @@ The digits choose a screen, the arrows or `h j k l` move the cursor, and `u` und
 | 5 Reasoning | The circles, each use of the tie rule, and all else that `s` saves | `n` `p` next or previous section |
 | 6 Offers | Who is offered a place, and who waits | `o` number of offers, `w` length of the waiting list, `x` withdraw or reinstate, `p` save the notice, `PgUp` `PgDn` scroll a long list of the borderline |
 
+Removing a judge asks first if their lane has anything in it. Undo may not be able to bring the lane back, since it can't reach into an earlier run, or past the adding of a late candidate who has been ranked.
+
 ## The tie rule
 A majority's strength is its margin, among the judges who ranked both candidates. The lanes only open once the chair has fixed a *tie-break order* of the candidates, which is used in two ways:
 - Of majorities with equal margins, the one whose winner is earlier in that order is taken first. For one winner, it's the one whose loser is later.
@@ -111,6 +113,7 @@ These hold for any number of judges and candidates.
 - The report, every pair's explanation, the `*` marks and the grid. On drawn juries, their names, scores and verdicts are compared with a slow model's.
 - That if a use made a difference, some other tie-break order does give another ranking, and that the line under the count of uses is the right one. These try every order of up to five candidates.
 - The "Not offered" and "Withdrawn" groups, the note on how many judges ranked someone, and the wording of the Offers screen and the OFFERS section. These are compared with a slow model too, as is the rest of the report after a withdrawal. When the ranking is provisional, and what's accepted as a number, are tested by example.
+- That a judge whose lane has anything in it is removed only after a yes, and what undo says when it stops. Drawn runs of keys are compared with a model.
 - That each key moves a candidate to the right spot, that undo takes back the last change, that a fair name is accepted, and the rest of the screens.
 - Reading and saving, and that a save replaces nothing that it shouldn't. The tests include a full disk, one that drops out during a save, a pipe in place of a file, a signal, a power cut and two copies running at once.
 - When `s` or `p` asks, what a yes covers, and the warnings on leaving. Drawn runs of keys, restarts and outside edits are compared with a model. The file is checked again during the save, but what another program writes in the instant before it's replaced can still be lost.

@@ -16,7 +16,7 @@ pub table Screen | key: Char | title: Str {
 
 pub type Role = candidate | judge
 
-pub type Dialog = add_name | rename | confirm_fixing
+pub type Dialog = add_name | rename | confirm_fixing | confirm_removal
 
 // The two numbers that the Offers screen asks for.
 pub table Number | title: Str {
@@ -76,7 +76,14 @@ pub fn App.change(edit self, action: fn(edit Jury) fails Refusal) -> Bool {
 }
 
 pub fn App.undo(edit self) {
-  @notice = if @sheet.undo() { "Undone." } else { "There's nothing to undo." }
+  @notice = if @sheet.undo() {
+    "Undone."
+  } else if @sheet.is_undo_cut_short {
+    "Undo can't go back past the adding of a late candidate who has been ranked."
+  } else {
+    "There's nothing to undo."
+  }
+
   @report_lines = Frozen.of(lines_to_show(@screen, @sheet))
   @announcement = Frozen.of(offers_to_show(@screen, @sheet))
   @keep_cursor_in_range()

@@ -21,6 +21,8 @@ pub fn Lane.standing(self, candidate: Size) -> Standing { @standings.get(candida
 
 pub fn Lane.is_ranked(self, candidate: Size) -> Bool { @standing(candidate) is :ranked(_) }
 
+pub fn Lane.is_empty(self) -> Bool { @standings.all(standing => standing is :unplaced) }
+
 pub fn Lane.prefers(self, better: Size, worse: Size) -> Bool {
   // A judge has no say between two candidates without ranking both.
   claim if result { @is_ranked(better) and @is_ranked(worse) }

@@ -8,6 +8,8 @@ pub type Worksheet {
   pub readonly jury: Frozen<Jury>,
   pub readonly ranking: Frozen<Ranking>,
   past: List<Frozen<Jury>> = [],
+  // Whether the earliest versions were dropped, because a late candidate has been ranked.
+  pub readonly is_undo_cut_short: Bool = false,
 }
   // The ranking is never out of date.
   claim @ranking == Frozen.of(rank(@jury.lanes, @jury.candidates.size))
@@ -57,6 +59,7 @@ pub fn Worksheet.change(edit self, action: fn(edit Jury) fails Refusal) {
 
   // Otherwise late candidates could be added again in another order, once their result was known.
   needed = count_to_last_ranked(next)
+  if @past.any(earlier => earlier.candidates.size < needed) { @is_undo_cut_short = true }
   @past.retain(earlier => earlier.candidates.size >= needed)
 
   @ranking = Frozen.of(rank(next.lanes, next.candidates.size))

@@ -63,7 +63,7 @@ fn handle_keys(edit app: App) {
 
   if name_at_cursor(app) is some(name) {
     if ui.is_pressed(:char('r')) { (app.dialog, app.typed_name) = (:rename, name) }
-    if ui.is_pressed(:char('x')) { remove(edit app, name) }
+    if ui.is_pressed(:char('x')) { request_removal(edit app, name) }
   }
 
   if app.jury().is_order_fixed or app.jury().candidates.is_empty() { return }
@@ -101,13 +101,18 @@ fn move_candidate(edit app: App, step: Int) {
   if app.change(jury => jury.swap_candidates(from, to)) { app.candidate = to }
 }
 
-fn remove(edit app: App, name: Str) {
+fn request_removal(edit app: App, name: Str) {
   if app.role is :candidate and app.jury().is_order_fixed {
     verb = if app.jury().is_withdrawn(app.candidate) { "reinstate" } else { "withdraw" }
     app.notice = "The order is fixed. To {verb} {name}, press x on the Offers screen (6)."
-    return
+  } else if app.role is :judge and not app.jury().lanes[app.judge].is_empty() {
+    app.dialog = :confirm_removal
+  } else {
+    remove(edit app, name)
   }
+}
 
+fn remove(edit app: App, name: Str) {
   (role, candidate, judge) = (app.role, app.candidate, app.judge)
   is_removed = app.change(jury => match role {
     :candidate => jury.remove_candidate(candidate)
@@ -122,6 +127,7 @@ pub fn show_dialog(edit app: App) {
     :add_name => name_dialog(edit app, "New {app.role.name}")
     :rename => name_dialog(edit app, "Rename the {app.role.name}")
     :confirm_fixing => fixing_dialog(edit app)
+    :confirm_removal => removal_dialog(edit app)
   }
 }
 
@@ -183,5 +189,20 @@ fn fixing_dialog(edit app: App) {
 
     if ui.is_pressed(:char('n')) or ui.is_pressed(:escape) { app.dialog = none }
     widgets.key_hints([("y", "fix it"), ("n", "not yet")])
+  })
+}
+
+fn removal_dialog(edit app: App) {
+  name = app.jury().lanes[app.judge].judge
+  ui.dialog("remove", "Remove the judge", width: :fit, () => {
+    ui.text("Remove {name} and their lane?")
+    ui.text("Undo may not be able to bring the lane back.")
+    if ui.is_pressed(:char('y')) {
+      remove(edit app, name)
+      app.dialog = none
+    }
+
+    if ui.is_pressed(:char('n')) or ui.is_pressed(:escape) { app.dialog = none }
+    widgets.key_hints([("y", "remove them"), ("n", "keep them")])
   })
 }
