@@ -92,6 +92,7 @@ These hold for any number of judges and candidates.
 - Moving a candidate in a lane changes no other lane, and nothing that this judge said about the others. Someone who isn't ranked in it only becomes so by being ranked last or tied, and never by a move up or down.
 - Only undo can turn an abstention straight into a vote. Otherwise a judge's own student has to be unplaced first.
 - Editing the roster changes no judge's ranking, except that removing a judge removes theirs. A new judge's lane is empty.
+- Undo aside, a judge is only removed if the lane at the cursor is empty, or `y` is pressed at the question. That it's that judge who goes, and whom the question names, is only tested.
 - The groups that a lane is shown and saved as have the same candidates, order and ties as are counted.
 - After every change or undo, the ranking is the count of the lanes as they stand, and the Reasoning and Offers screens are up to date with it.
 
@@ -113,7 +114,7 @@ These hold for any number of judges and candidates.
 - The report, every pair's explanation, the `*` marks and the grid. On drawn juries, their names, scores and verdicts are compared with a slow model's.
 - That if a use made a difference, some other tie-break order does give another ranking, and that the line under the count of uses is the right one. These try every order of up to five candidates.
 - The "Not offered" and "Withdrawn" groups, the note on how many judges ranked someone, and the wording of the Offers screen and the OFFERS section. These are compared with a slow model too, as is the rest of the report after a withdrawal. When the ranking is provisional, and what's accepted as a number, are tested by example.
-- That a judge whose lane has anything in it is removed only after a yes, and what undo says when it stops. Drawn runs of keys are compared with a model.
+- Which judge `x` asks about and removes, how far undo reaches, and what it says when it stops. Drawn runs of keys are compared with a model.
 - That each key moves a candidate to the right spot, that undo takes back the last change, that a fair name is accepted, and the rest of the screens.
 - Reading and saving, and that a save replaces nothing that it shouldn't. The tests include a full disk, one that drops out during a save, a pipe in place of a file, a signal, a power cut and two copies running at once.
 - When `s` or `p` asks, what a yes covers, and the warnings on leaving. Drawn runs of keys, restarts and outside edits are compared with a model. The file is checked again during the save, but what another program writes in the instant before it's replaced can still be lost.

@@ -9,17 +9,23 @@ import terminal
 import extra/term_ui as ui
 import ./app { App }
 import ./document_file { Contents }
+import ./jury { Jury }
 import ./jury_file { JuryFile }
 import ./jury_json
 import ./notice { Notice }
 import ./notice_file { NoticeFile }
 import ./ranking_file { RankingFile }
 import ./report
+import ./screens/roster
 import ./view
 
 // Only these three write to the disk, and each checks what it's replacing.
 claim never uses files except [files.read, JuryFile.save, RankingFile.save, NoticeFile.save]
 claim never uses NoticeFile.save except [State.save_notice]
+
+// There are just two ways to remove a judge, and each claims when it may.
+claim never uses Jury.remove_judge except [roster.remove]
+claim never uses roster.remove except [roster.request_removal, roster.removal_dialog]
 
 // Combines the rankings of an audition jury.
 data Options {

@@ -102,6 +102,13 @@ fn move_candidate(edit app: App, step: Int) {
 }
 
 fn request_removal(edit app: App, name: Str) {
+  // With no question, a judge only goes if they've said nothing about anyone.
+  claim before remove(from, _) {
+    from.role is :candidate or every candidate: Size {
+      from.sheet.jury.lanes[from.judge].standing(candidate) is :unplaced
+    }
+  }
+
   if app.role is :candidate and app.jury().is_order_fixed {
     verb = if app.jury().is_withdrawn(app.candidate) { "reinstate" } else { "withdraw" }
     app.notice = "The order is fixed. To {verb} {name}, press x on the Offers screen (6)."
@@ -193,6 +200,8 @@ fn fixing_dialog(edit app: App) {
 }
 
 fn removal_dialog(edit app: App) {
+  claim before remove(_, _) { ui.is_pressed(key: :char('y')) returned true }
+
   name = app.jury().lanes[app.judge].judge
   ui.dialog("remove", "Remove the judge", width: :fit, () => {
     ui.text("Remove {name} and their lane?")
