@@ -45,7 +45,7 @@ fn saved_names() -> List<Text> {
 test "the work is saved on quitting, and the next run carries on from it" with scenarios {
   on_a_machine(() => {
     first = start()
-    first.type_text("aAda\rBen\r\rlaIto\r\rfyj\r")
+    first.type_text("aAda\rBen\r\x1blaIto\r\x1bfyj\r")
     expect quit(first) == 0
 
     second = start()
@@ -65,7 +65,7 @@ test "Ctrl-C isn't a success, but the work is saved" with scenarios {
 test "a signal saves the work, and puts the terminal back" with scenarios {
   on_a_machine(() => {
     program = start()
-    press(program, "aAda\r\r", "1 Ada")
+    press(program, "aAda\r\x1b", "1 Ada")
     program.signal(:term)
     expect program.wait_for_exit(10s) == 143 and saved_names() == ["Ada"]
     expect program.terminal_output().contains("\x1b[?1049l")
@@ -75,7 +75,7 @@ test "a signal saves the work, and puts the terminal back" with scenarios {
 test "a change is on the disk within a second, even if the program is killed" with scenarios {
   on_a_machine(() => {
     program = start()
-    press(program, "aAda\r\r", "1 Ada")
+    press(program, "aAda\r\x1b", "1 Ada")
     _ = tasks.sleep(1s)
     program.signal(:kill)
     expect saved_names() == ["Ada"]
@@ -99,7 +99,7 @@ test "a full disk is shown until a save works" with scenarios {
   on_a_machine(() => {
     program = start()
     main_host().edit_disk(disk => disk.free_bytes = 0)
-    press(program, "aAda\r\r", "Not saved")
+    press(program, "aAda\r\x1b", "Not saved")
     press(program, "j", "Not saved")
 
     main_host().edit_disk(disk => disk.free_bytes = 1 << 20)
@@ -113,10 +113,10 @@ test "a save that fails at any of its syncs works the next time" with scenarios 
     program = start()
     working_syncs = each(0, 1)
     main_host().edit_disk(disk => disk.syncs_before_failure = working_syncs)
-    press(program, "aAda\r\r", "Not saved")
+    press(program, "aAda\r\x1b", "Not saved")
 
     main_host().edit_disk(disk => disk.syncs_before_failure = none)
-    press(program, "aBen\r\r", "2 Ben")
+    press(program, "aBen\r\x1b", "2 Ben")
     expect quit(program) == 0 and saved_names() == ["Ada", "Ben"]
   })
 }
@@ -124,8 +124,8 @@ test "a save that fails at any of its syncs works the next time" with scenarios 
 test "of two copies at once, one saves, and the other prints its work" with scenarios {
   on_a_machine(() => {
     (first, second) = (start(), start())
-    first.type_text("aAda\r\r")
-    second.type_text("aBen\r\r")
+    first.type_text("aAda\r\x1b")
+    second.type_text("aBen\r\x1b")
     expect becomes_true(
       2s,
       () => [first, second].any(each_one => screen(each_one).contains("Not saved")),
@@ -169,7 +169,7 @@ test "it says so if there's no terminal" with scenarios {
 }
 
 // Enters two candidates and one judge, who is yet to place them.
-const setup_keys = "aAda\rBen\r\rlaIto\r\rfy"
+const setup_keys = "aAda\rBen\r\x1blaIto\r\x1bfy"
 
 fn said(program: HostProcess) -> Text { program.stderr() + program.terminal_output() }
 
@@ -750,7 +750,7 @@ test "someone whom few judges ranked is noted on the screen and in the file" wit
 test "a late candidate who withdraws no longer makes the ranking provisional" with scenarios {
   on_a_machine(() => {
     program = start_with_sample()
-    waiting = offers_shown(after(program, "1aZoe\r\r6o9\r"))
+    waiting = offers_shown(after(program, "1aZoe\r\x1b6o9\r"))
     expect waiting.starts_with("PROVISIONAL: ") and waiting.ends_with("Not offered Zoe")
     for key in ["3", "5"] { expect after(program, key).contains("PROVISIONAL") }
     expect after(program, "s").contains("The provisional ranking is saved")
@@ -855,7 +855,7 @@ test "p saves nothing while nobody is offered or waiting" with scenarios {
 test "nor while the ranking is provisional" with scenarios {
   on_a_machine(() => {
     program = start_with_sample()
-    expect after(program, "6o2\r1aZoe\r\r6p")
+    expect after(program, "6o2\r1aZoe\r\x1b6p")
       .contains("The notice wasn't saved: the ranking is provisional.")
     expect notice_on_disk() is none
     expect after(program, "xp").contains(notice_saved) and notice_on_disk() == two_offers

@@ -9,8 +9,8 @@ import ./screens/chair { Chair }
 
 const any_keys: List<Text> = [
   "1", "2", "2", "3", "4", "5", "h", "j", "j", "k", "l", "J", "K", "\r", "\r", "=", "x", "u", "d",
-  "n", "p", "\x7f", "\x1b", "\x1b[5~", "\x1b[6~", "fy", "aZed\r\r", "aYan\r\r", "a", "r", "6", "6x",
-  "6o2\r", "6w1\r", "o",
+  "n", "p", "\x7f", "\x1b", "\x1b[5~", "\x1b[6~", "fy", "aZed\r\x1b", "aYan\r\x1b", "a", "r", "6",
+  "6x", "6o2\r", "6w1\r", "o",
 ]
 
 test "no keys cause a panic, change a fixed order, or make a jury that can't be read back" (
@@ -75,7 +75,7 @@ test "every screen can be drawn at any size" (columns: u8, rows: u8) {
 
 test "undo can't swap two late candidates once the tie rule has chosen between them" {
   var chair = Chair.new(jury_of("/A", 1))
-  expect chair.press("1aYan\rZed\r\r2k\r=").contains("1* Yan")
+  expect chair.press("1aYan\rZed\r\x1b2k\r=").contains("1* Yan")
 
   // Ctrl-U clears a name that was refused.
   _ = chair.press("uuuu1aZed\r\x15Yan\r")

@@ -30,7 +30,7 @@ fn main() {
   terminal = Exec.stream(child, :input) else panic("it has no terminal")
   var screen = tui.Pane.new(80, 24, 0)
   wait_for(terminal, edit screen, "Candidates")
-  terminal.add("aAda\r\r".bytes)
+  terminal.add("aAda\r\x1b".bytes)
   wait_for(terminal, edit screen, "Ada")
   terminal.add("q".bytes)
 

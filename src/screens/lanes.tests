@@ -10,7 +10,7 @@ fn lanes_after(pictures: Str, keys: Str) -> Text {
 
 test "the lanes stay shut until the order is fixed" {
   var chair = Chair.new(Jury.new())
-  expect chair.press("aAda\r\rlaIto\r\r2\r").contains("The lanes open once")
+  expect chair.press("aAda\r\x1blaIto\r\x1b2\r").contains("The lanes open once")
   expect chair.press("1fy").contains("To place")
 }
 

@@ -55,7 +55,7 @@ test "the cursor goes through every candidate, in the order that they're shown" 
 
 test "x is refused until the tie-break order is fixed" {
   var chair = Chair.new(Jury.new())
-  screen = chair.press("{each("", "aAda\r\r")}6jx")
+  screen = chair.press("{each("", "aAda\r\x1b")}6jx")
   expect screen.contains("Nobody can withdraw until the tie-break order is fixed.")
   expect summary(screen) == "Nobody has been ranked yet." and not screen.contains("Withdrawn")
 }

@@ -23,7 +23,7 @@ test "the explanation follows a change to the lanes, and its undoing" {
 
 test "a selected candidate can be taken away by undo" {
   var chair = Chair.new(jury_of("A", 1))
-  expect chair.press("1aZed\r\r3\rk\r").contains("Zed has no place")
+  expect chair.press("1aZed\r\x1b3\rk\r").contains("Zed has no place")
   expect chair.press("u").contains("compare with Ada")
 }
 

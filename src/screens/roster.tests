@@ -2,11 +2,11 @@ import ./chair { Chair }
 
 fn after(keys: Str) -> Jury {
   var chair = Chair.new(Jury.new())
-  _ = chair.press("aAda\rBen\rCleo\r\rlaIto\rRoth\r\rh{keys}")
+  _ = chair.press("aAda\rBen\rCleo\r\x1blaIto\rRoth\r\x1bh{keys}")
   chair.app.jury()
 }
 
-test "names are typed one after another, and an empty one closes the dialog" {
+test "names are typed one after another, until Esc closes the dialog" {
   expect after("").candidate_names() == ["Ada", "Ben", "Cleo"]
   expect after("").judge_names() == ["Ito", "Roth"]
 }
@@ -44,14 +44,14 @@ test "fixing the order asks first, and then nothing changes it" {
 
 test "a candidate who is renamed in a fixed order keeps their old name from everyone else" {
   var chair = Chair.new(Jury.new())
-  expect chair.press("aAda\rBen\r\rfykrh\r").contains("1 Adah (was Ada)")
+  expect chair.press("aAda\rBen\r\x1bfykrh\r").contains("1 Adah (was Ada)")
   expect chair.press("jr\x7f\x7f\x7fAda\r").contains("Another candidate has that name")
   expect chair.app.jury().candidate_names() == ["Adah", "Ben"]
 }
 
 test "removing a candidate from a fixed order says what to do instead" {
   var chair = Chair.new(Jury.new())
-  expect chair.press("aAda\r\rfyx").contains("To withdraw Ada, press x on the Offers screen (6).")
+  expect chair.press("aAda\r\x1bfyx").contains("To withdraw Ada, press x on the Offers screen (6).")
   expect chair.press("6x1").contains("1 Ada (withdrawn)")
   expect chair.press("x").contains("To reinstate Ada, press x on the Offers screen (6).")
 }
