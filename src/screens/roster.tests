@@ -94,3 +94,13 @@ test "undo says so if it stops at a late candidate" {
     .contains("Undo can't go back past the adding of a late candidate who has been ranked.")
   expect chair.app.jury().name(6) == "Zoe"
 }
+
+test "an Enter too many doesn't turn the next name into commands" {
+  var chair = Chair.new(Jury.new())
+  _ = chair.press("aAda\rBo\rCy\r\rQuentin\r\rSofya\r\x1b")
+  expect chair.app.jury().candidate_names() == ["Ada", "Bo", "Cy", "Quentin", "Sofya"]
+  expect not chair.app.jury().is_order_fixed
+
+  expect chair.press("kkkkr\x7f\x7f\x7f\r").contains("Rename the candidate")
+  expect not chair.press("\x1b").contains("Rename") and chair.app.jury().name(0) == "Ada"
+}
