@@ -104,3 +104,41 @@ test "an Enter too many doesn't turn the next name into commands" {
   expect chair.press("kkkkr\x7f\x7f\x7f\r").contains("Rename the candidate")
   expect not chair.press("\x1b").contains("Rename") and chair.app.jury().name(0) == "Ada"
 }
+
+// Outside a dialog, most of these letters would be commands.
+const typed_names: List<Text> = [
+  "", "", "", " ", "Quentin", "Sofya", "Max", "Jakub 2", "Ada", "Ito",
+]
+
+test "whatever is entered for a name, the dialog stays open until Esc or a renaming" {
+  var rng = random.new(u32(each(0..10)))
+  var chair = Chair.new(after(each("", "fy1")))
+  (is_judge, is_renaming) = (each(false, true), each(false, true))
+  _ = chair.press(if is_judge { "l" } else { "h" })
+  at = if is_judge { chair.app.judge } else { chair.app.candidate }
+  title = if is_renaming { "Rename the " } else { "New " }
+  var expected = copy chair.app.jury()
+  _ = chair.press(if is_renaming { "r" } else { "a" })
+  for _ in 0..8 {
+    name = typed_names[rng.below(typed_names.size)]
+    is_accepted = {
+      match (is_judge, is_renaming) {
+        (false, false) => expected.add_candidate(name)
+        (false, true) => expected.rename_candidate(at, name)
+        (true, false) => expected.add_judge(name)
+        (true, true) => expected.rename_judge(at, name)
+      }
+
+      true
+    } catch _ {
+      false
+    }
+
+    // Ctrl-U clears what was there.
+    is_open = chair.press("\x15{name}\r").contains(title)
+    expect chair.app.jury() == expected and is_open == not (is_renaming and is_accepted)
+    if not is_open { break }
+  }
+
+  expect not chair.press("\x1b").contains(title) and chair.app.jury() == expected
+}
