@@ -67,6 +67,8 @@
 - Names can be corrected, and judges added or removed, at any time. In the jury's file, the lists of
   candidates keep the fixed names, `renamed` has the corrections, and the lanes and `withdrawn` use
   the new names.
+- When adding or renaming, `Enter` on an empty name does nothing. Only `Esc` or a renaming that's
+  accepted closes the dialog.
 - A name can't be blank or hold control characters. Two candidates, or two judges, can't have names
   that differ only in case, in the width of their spaces or in invisible characters. In the jury's
   file, such names mean the same person, and a list that has two of them is refused.

@@ -22,7 +22,7 @@ The digits choose a screen, the arrows or `h j k l` move the cursor, and `u` und
 | 5 Reasoning | The circles, each use of the tie rule, and all else that `s` saves | `n` `p` next or previous section |
 | 6 Offers | Who is offered a place, and who waits | `o` number of offers, `w` length of the waiting list, `x` withdraw or reinstate, `p` save the notice, `PgUp` `PgDn` scroll a long list of the borderline |
 
-Removing a judge asks first if their lane has anything in it. Undo may not be able to bring the lane back, since it can't reach into an earlier run, or past the adding of a late candidate who has been ranked.
+After `a`, type each name and `Enter`, and press `Esc` when you've finished. Removing a judge asks first if their lane has anything in it. Undo may not be able to bring the lane back, since it can't reach into an earlier run, or past the adding of a late candidate who has been ranked.
 
 ## The tie rule
 A majority's strength is its margin, among the judges who ranked both candidates. The lanes only open once the chair has fixed a *tie-break order* of the candidates, which is used in two ways:

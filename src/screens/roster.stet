@@ -152,12 +152,13 @@ fn name_dialog(edit app: App, title: Str) {
   })
 }
 
-// When adding, the dialog stays open for the next name, until an empty one is entered.
+// When adding, the dialog stays open for the next name.
 fn submit_name(edit app: App) {
+  // If an Enter too many closed the dialog, the next name would be taken for commands.
+  if app.typed_name.is_empty() { return }
+
   (typed, role, candidate, judge) = (app.typed_name, app.role, app.candidate, app.judge)
-  if typed.is_empty() {
-    app.dialog = none
-  } else if app.dialog == :rename {
+  if app.dialog == :rename {
     is_renamed = app.change(jury => match role {
       :candidate => jury.rename_candidate(candidate, typed)
       :judge => jury.rename_judge(judge, typed)
