@@ -112,9 +112,9 @@ const typed_names: List<Text> = [
 
 test "whatever is entered for a name, the dialog stays open until Esc or a renaming" {
   var rng = random.new(u32(each(0..10)))
-  var chair = Chair.new(after(each("", "fy1")))
+  var chair = Chair.new(after(each("", "fy")))
   (is_judge, is_renaming) = (each(false, true), each(false, true))
-  _ = chair.press(if is_judge { "l" } else { "h" })
+  _ = chair.press(if is_judge { "1l" } else { "1h" })
   at = if is_judge { chair.app.judge } else { chair.app.candidate }
   title = if is_renaming { "Rename the " } else { "New " }
   var expected = copy chair.app.jury()
