@@ -57,7 +57,7 @@ If either number is above 0 or anyone has withdrawn, the report has all of this 
 
 Nothing is saved while the ranking is provisional, or nobody is offered or waiting. Only `p` changes the notice, so press it again after a withdrawal. When you leave, the program warns if the saved notice or ranking doesn't match the jury.
 
-If the file holds a different notice, or one that has been edited, `p` asks first, as `s` does. It doesn't ask about the notice that this run last saved, or that of the jury as you opened it. A link, or a file whose first line isn't "AUDITION RESULTS", is never replaced, so move or delete it first.
+If the file holds a different notice, or one that has been edited, `p` asks first, as `s` does. It doesn't ask about the notice that this run last saved, or that of the jury as you opened it. A file holds a notice if its first line is "AUDITION RESULTS". A link, or a file that holds anything else, is never replaced, so move or delete it first.
 
 ## What's proved
 These hold for any number of judges and candidates.
@@ -92,7 +92,7 @@ These hold for any number of judges and candidates.
 - Moving a candidate in a lane changes no other lane, and nothing that this judge said about the others. Someone who isn't ranked in it only becomes so by being ranked last or tied, and never by a move up or down.
 - Only undo can turn an abstention straight into a vote. Otherwise a judge's own student has to be unplaced first.
 - Editing the roster changes no judge's ranking, except that removing a judge removes theirs. A new judge's lane is empty.
-- Undo aside, a judge is only removed if the lane at the cursor is empty, or `y` is pressed at the question. That it's that judge who goes, and whom the question names, is only tested.
+- Undo aside, only the judge at the cursor is ever removed, and only if their lane is empty or `y` is pressed at the question. That the question names that judge is only tested.
 - The groups that a lane is shown and saved as have the same candidates, order and ties as are counted.
 - After every change or undo, the ranking is the count of the lanes as they stand, and the Reasoning and Offers screens are up to date with it.
 
@@ -114,7 +114,7 @@ These hold for any number of judges and candidates.
 - The report, every pair's explanation, the `*` marks and the grid. On drawn juries, their names, scores and verdicts are compared with a slow model's.
 - That if a use made a difference, some other tie-break order does give another ranking, and that the line under the count of uses is the right one. These try every order of up to five candidates.
 - The "Not offered" and "Withdrawn" groups, the note on how many judges ranked someone, and the wording of the Offers screen and the OFFERS section. These are compared with a slow model too, as is the rest of the report after a withdrawal. When the ranking is provisional, and what's accepted as a number, are tested by example.
-- Which judge `x` asks about and removes, how far undo reaches, and what it says when it stops. Drawn runs of keys are compared with a model.
+- The question before a judge is removed, how far undo reaches, and what it says when it stops. Drawn runs of keys are compared with a model.
 - That each key moves a candidate to the right spot, that undo takes back the last change, that a fair name is accepted, and the rest of the screens.
 - Reading and saving, and that a save replaces nothing that it shouldn't. The tests include a full disk, one that drops out during a save, a pipe in place of a file, a signal, a power cut and two copies running at once.
 - When `s` or `p` asks, what a yes covers, and the warnings on leaving. Drawn runs of keys, restarts and outside edits are compared with a model. The file is checked again during the save, but what another program writes in the instant before it's replaced can still be lost.

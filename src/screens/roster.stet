@@ -120,6 +120,9 @@ fn request_removal(edit app: App, name: Str) {
 }
 
 fn remove(edit app: App, name: Str) {
+  // No judge goes but the one at the cursor.
+  claim before Jury.remove_judge(_, removed) { old app.role is :judge and removed == old app.judge }
+
   (role, candidate, judge) = (app.role, app.candidate, app.judge)
   is_removed = app.change(jury => match role {
     :candidate => jury.remove_candidate(candidate)
