@@ -22,14 +22,14 @@ fn screen(program: HostProcess) -> Text {
 }
 
 // Types the keys, and waits for the screen to show the text.
-fn press(program: HostProcess, keys: Str, expected: Str) {
+fn type_and_wait_for(program: HostProcess, keys: Str, expected: Str) {
   program.type_text(keys)
   expect becomes_true(2s, () => screen(program).contains(expected))
 }
 
 fn start() -> HostProcess {
   program = start_command(arguments, has_terminal: true)
-  press(program, "", "The Jury's Ranking")
+  type_and_wait_for(program, "", "The Jury's Ranking")
   program
 }
 
@@ -49,7 +49,7 @@ test "the work is saved on quitting, and the next run carries on from it" with s
     expect quit(first) == 0
 
     second = start()
-    press(second, "", " 1  Ben")
+    type_and_wait_for(second, "", " 1  Ben")
     expect quit(second) == 0
   })
 }
@@ -65,7 +65,7 @@ test "Ctrl-C isn't a success, but the work is saved" with scenarios {
 test "a signal saves the work, and puts the terminal back" with scenarios {
   on_a_machine(() => {
     program = start()
-    press(program, "aAda\r\x1b", "1 Ada")
+    type_and_wait_for(program, "aAda\r\x1b", "1 Ada")
     program.signal(:term)
     expect program.wait_for_exit(10s) == 143 and saved_names() == ["Ada"]
     expect program.terminal_output().contains("\x1b[?1049l")
@@ -75,7 +75,7 @@ test "a signal saves the work, and puts the terminal back" with scenarios {
 test "a change is on the disk within a second, even if the program is killed" with scenarios {
   on_a_machine(() => {
     program = start()
-    press(program, "aAda\r\x1b", "1 Ada")
+    type_and_wait_for(program, "aAda\r\x1b", "1 Ada")
     _ = tasks.sleep(1s)
     program.signal(:kill)
     expect saved_names() == ["Ada"]
@@ -85,7 +85,7 @@ test "a change is on the disk within a second, even if the program is killed" wi
 test "a power cut loses no more than the last second's work" with scenarios {
   on_a_machine(() => {
     program = start()
-    press(program, "aAda\r", "1 Ada")
+    type_and_wait_for(program, "aAda\r", "1 Ada")
     _ = tasks.sleep(1s)
     program.type_text("Ben\r")
     delay = each(0ms, 100ms, 200ms, 201ms, 1s)
@@ -99,8 +99,8 @@ test "a full disk is shown until a save works" with scenarios {
   on_a_machine(() => {
     program = start()
     main_host().edit_disk(disk => disk.free_bytes = 0)
-    press(program, "aAda\r\x1b", "Not saved")
-    press(program, "j", "Not saved")
+    type_and_wait_for(program, "aAda\r\x1b", "Not saved")
+    type_and_wait_for(program, "j", "Not saved")
 
     main_host().edit_disk(disk => disk.free_bytes = 1 << 20)
     expect becomes_true(2s, () => not screen(program).contains("Not saved"))
@@ -113,10 +113,10 @@ test "a save that fails at any of its syncs works the next time" with scenarios 
     program = start()
     working_syncs = each(0, 1)
     main_host().edit_disk(disk => disk.syncs_before_failure = working_syncs)
-    press(program, "aAda\r\x1b", "Not saved")
+    type_and_wait_for(program, "aAda\r\x1b", "Not saved")
 
     main_host().edit_disk(disk => disk.syncs_before_failure = none)
-    press(program, "aBen\r\x1b", "2 Ben")
+    type_and_wait_for(program, "aBen\r\x1b", "2 Ben")
     expect quit(program) == 0 and saved_names() == ["Ada", "Ben"]
   })
 }
@@ -176,10 +176,10 @@ fn said(program: HostProcess) -> Text { program.stderr() + program.terminal_outp
 test "s saves the ranking with its reasoning" with scenarios {
   on_a_machine(() => {
     program = start()
-    press(program, setup_keys + "s", "no ranking to save yet")
+    type_and_wait_for(program, setup_keys + "s", "no ranking to save yet")
     expect read_file("ranking.txt") is none
-    press(program, "j\rs", "The provisional ranking is saved in ranking.txt.")
-    press(program, "\rs", "The final ranking is saved in ranking.txt.")
+    type_and_wait_for(program, "j\rs", "The provisional ranking is saved in ranking.txt.")
+    type_and_wait_for(program, "\rs", "The final ranking is saved in ranking.txt.")
     expect quit(program) == 0 and not said(program).contains("doesn't match")
 
     text = read_file("ranking.txt") else panic("it wasn't saved")
@@ -190,7 +190,7 @@ test "s saves the ranking with its reasoning" with scenarios {
 test "leaving with a saved ranking that's out of date gives a warning" with scenarios {
   on_a_machine(() => {
     program = start()
-    press(program, setup_keys + "\r\rs", "is saved")
+    type_and_wait_for(program, setup_keys + "\r\rs", "is saved")
     program.type_text("K")
     expect quit(program) == 0 and said(program).contains("doesn't match the jury")
   })
@@ -199,7 +199,7 @@ test "leaving with a saved ranking that's out of date gives a warning" with scen
 test "that warning is given even if the jury can't be saved" with scenarios {
   on_a_machine(() => {
     program = start()
-    press(program, setup_keys + "\r\rs", "is saved")
+    type_and_wait_for(program, setup_keys + "\r\rs", "is saved")
     main_host().edit_disk(disk => disk.free_bytes = 0)
     program.type_text("K")
     expect quit(program) == 1 and said(program).contains("doesn't match the jury")
@@ -209,11 +209,11 @@ test "that warning is given even if the jury can't be saved" with scenarios {
 test "however the program ends, it warns exactly if the ranking is out of date" with scenarios {
   on_a_machine(() => {
     program = start()
-    press(program, setup_keys + "\r\rs", "is saved")
+    type_and_wait_for(program, setup_keys + "\r\rs", "is saved")
     if each(false, true) { main_host().edit_disk(disk => disk.free_bytes = 0) }
 
     is_stale = each(false, true)
-    if is_stale { press(program, "K", " 1  Ben") }
+    if is_stale { type_and_wait_for(program, "K", " 1  Ben") }
     if each(some("q"), some("\x03"), none) is some(key) {
       program.type_text(key)
     } else {
@@ -229,9 +229,9 @@ test "a ranking never replaces another kind of file, such as the jury's own" wit
   on_a_machine(() => {
     write_file("notes.txt", "shopping list")
     program = start_command("jury.json {each("notes.txt", "jury.json")}", has_terminal: true)
-    press(program, setup_keys + "\r\r", "2  Ben")
+    type_and_wait_for(program, setup_keys + "\r\r", "2  Ben")
     _ = tasks.sleep(1s)
-    press(program, "s", "holds something else")
+    type_and_wait_for(program, "s", "holds something else")
     expect quit(program) == 0
     expect read_file("notes.txt") == "shopping list" and saved_names() == ["Ada", "Ben"]
   })
@@ -240,7 +240,7 @@ test "a ranking never replaces another kind of file, such as the jury's own" wit
 test "a ranking does replace an empty file" with scenarios {
   on_a_machine(() => {
     write_file("ranking.txt", "")
-    press(start(), setup_keys + "\r\rs", "is saved")
+    type_and_wait_for(start(), setup_keys + "\r\rs", "is saved")
     expect read_file("ranking.txt") is some(text) and text.contains("1. Ada\n2. Ben\n")
   })
 }
@@ -248,10 +248,10 @@ test "a ranking does replace an empty file" with scenarios {
 test "a ranking that can't be saved says so, and leaves the old one" with scenarios {
   on_a_machine(() => {
     program = start()
-    press(program, setup_keys + "\rs", "is saved")
+    type_and_wait_for(program, setup_keys + "\rs", "is saved")
     before = read_file("ranking.txt")
     main_host().edit_disk(disk => disk.free_bytes = 0)
-    press(program, "\rs", "The ranking wasn't saved")
+    type_and_wait_for(program, "\rs", "The ranking wasn't saved")
     expect read_file("ranking.txt") == before
   })
 }
@@ -269,11 +269,11 @@ test "a ranking doesn't replace minutes that begin with the same words" with sce
 
 const sample_jury: [u8] = embed "../examples/piano.json"
 const note = "Confirmed by the dean.\n"
-const question = "ranking.txt holds a different ranking, or has been edited. Replace it?"
-const saved_notice = "The final ranking is saved in ranking.txt."
+const ranking_question = "ranking.txt holds a different ranking, or has been edited. Replace it?"
+const ranking_saved = "The final ranking is saved in ranking.txt."
 
 // Types the keys, and returns the screen once all that they lead to has happened.
-fn after(program: HostProcess, keys: Str) -> Text {
+fn screen_after(program: HostProcess, keys: Str) -> Text {
   program.type_text(keys)
   _ = tasks.sleep(1s)
   screen(program)
@@ -296,7 +296,7 @@ fn start_with_sample() -> HostProcess {
 
 fn start_with_sample_saved() -> HostProcess {
   program = start_with_sample()
-  expect after(program, "s").contains(saved_notice)
+  expect screen_after(program, "s").contains(ranking_saved)
   program
 }
 
@@ -304,10 +304,10 @@ test "a ranking that the chair has left alone is replaced with no question" with
   on_a_machine(() => {
     first = start_with_sample_saved()
     original = ranking_on_disk()
-    expect after(first, "Js").contains(saved_notice) and quit(first) == 0
+    expect screen_after(first, "Js").contains(ranking_saved) and quit(first) == 0
     changed = ranking_on_disk()
     expect changed != original
-    expect after(start(), "Ks").contains(saved_notice) and ranking_on_disk() != changed
+    expect screen_after(start(), "Ks").contains(ranking_saved) and ranking_on_disk() != changed
   })
 }
 
@@ -315,17 +315,18 @@ test "a ranking with a note is only replaced after a yes" with scenarios {
   on_a_machine(() => {
     program = start_with_sample_saved()
     (plain, noted) = (ranking_on_disk(), add_note(note))
-    asking = after(program, "s")
-    expect ranking_on_disk() == noted and asking.contains(question)
-    for key in ["\r", "s", "q"] { expect after(program, key) == asking }
+    asking = screen_after(program, "s")
+    expect ranking_on_disk() == noted and asking.contains(ranking_question)
+    for key in ["\r", "s", "q"] { expect screen_after(program, key) == asking }
 
-    declined = after(program, each("n", "\x1b"))
-    expect declined.contains("The ranking wasn't saved.") and not declined.contains(question)
+    declined = screen_after(program, each("n", "\x1b"))
+    expect declined.contains("The ranking wasn't saved.")
+      and not declined.contains(ranking_question)
     expect ranking_on_disk() == noted
 
-    expect after(program, "s").contains(question)
-    expect after(program, "y").contains(saved_notice) and ranking_on_disk() == plain
-    expect after(program, "s").contains(saved_notice)
+    expect screen_after(program, "s").contains(ranking_question)
+    expect screen_after(program, "y").contains(ranking_saved) and ranking_on_disk() == plain
+    expect screen_after(program, "s").contains(ranking_saved)
   })
 }
 
@@ -334,8 +335,8 @@ test "another jury's ranking is left alone if the program ends at the question" 
     expect quit(start_with_sample_saved()) == 0
     piano = ranking_on_disk()
     program = start_command("violin.json ranking.txt", has_terminal: true)
-    asking = after(program, setup_keys + "\r\rs")
-    expect ranking_on_disk() == piano and asking.contains(question)
+    asking = screen_after(program, setup_keys + "\r\rs")
+    expect ranking_on_disk() == piano and asking.contains(ranking_question)
 
     // The jury's own file is still saved while the question is open.
     expect jury_json.decode(read_file("violin.json") else "").unfinished_judges().is_empty()
@@ -351,10 +352,11 @@ test "a yes doesn't cover a note that was added after the question" with scenari
   on_a_machine(() => {
     program = start_with_sample_saved()
     (plain, _) = (ranking_on_disk(), add_note(note))
-    expect after(program, "s").contains(question)
+    expect screen_after(program, "s").contains(ranking_question)
     noted_twice = add_note("And by the rector.\n")
-    expect after(program, "y").contains(question) and ranking_on_disk() == noted_twice
-    expect after(program, "y").contains(saved_notice) and ranking_on_disk() == plain
+    expect screen_after(program, "y").contains(ranking_question)
+      and ranking_on_disk() == noted_twice
+    expect screen_after(program, "y").contains(ranking_saved) and ranking_on_disk() == plain
   })
 }
 
@@ -362,10 +364,11 @@ test "nor does it cover a shopping list" with scenarios {
   on_a_machine(() => {
     program = start_with_sample_saved()
     _ = add_note(note)
-    expect after(program, "s").contains(question)
+    expect screen_after(program, "s").contains(ranking_question)
     write_file("ranking.txt", "shopping list")
-    refused = after(program, "y")
-    expect refused.contains("ranking.txt holds something else") and not refused.contains(question)
+    refused = screen_after(program, "y")
+    expect refused.contains("ranking.txt holds something else")
+      and not refused.contains(ranking_question)
     expect ranking_on_disk() == "shopping list"
   })
 }
@@ -376,16 +379,17 @@ fn report_of_saved_jury() -> Text { report_of(jury_json.decode(read_file("jury.j
 
 const shopping_list = "shopping list"
 
-table Output | key: Str | asking: Str     | saved: Str {
-  ranking    | "s"      | question        | saved_notice
-  notice     | "p"      | notice_question | notice_saved
+table Output | key: Str | asking: Str      | saved: Str {
+  ranking    | "s"      | ranking_question | ranking_saved
+  notice     | "p"      | notice_question  | notice_saved
 }
 
 fn Output.could_be(self, text: Str) -> Bool {
   if self is :notice { is_a_notice(text) } else { not text.starts_with(shopping_list) }
 }
 
-// What a document's file should hold, and what the chair should be asked, in the tickets' words.
+// What a document's file should hold, and what the chair should be asked, by the rules in
+// README.md.
 type ExpectedFile {
   document: Output,
   contents: Text? = none,
@@ -471,9 +475,10 @@ fn check_drawn_run(seed: u32) {
         else => {
           key = saving_keys[rng.below(saving_keys.size)]
           message = expected.press(key, report_of_saved_jury())
-          shown = after(program, key)
+          shown = screen_after(program, key)
           expect read_file("ranking.txt") == expected.contents
-          expect shown.contains(message) and shown.contains(question) == (message == question)
+          expect shown.contains(message)
+            and shown.contains(ranking_question) == (message == ranking_question)
           history.push_unique(report_of_saved_jury())
         }
       }
@@ -499,17 +504,17 @@ test "the question takes every key on every screen, and leaves the screen as it 
   on_a_machine(() => {
     program = start_with_sample_saved()
     noted = add_note(note)
-    before = after(program, "3\r{each("1", "2", "3", "4", "5", "6")}j")
+    before = screen_after(program, "3\r{each("1", "2", "3", "4", "5", "6")}j")
     jury = read_file("jury.json")
-    asking = after(program, "s")
-    expect asking.contains(question)
+    asking = screen_after(program, "s")
+    expect asking.contains(ranking_question)
 
     others = "\r qsuaxrdfpowYNJKhjkl=123456\t\x7f\x1b[A\x1b[B\x1b[6~\x1b[6~\x1b[200~y\x1b[201~"
-    expect after(program, others) == asking
+    expect screen_after(program, others) == asking
 
     // Any key clears the notice.
-    _ = after(program, each("n", "\x1b"))
-    expect after(program, "z") == before
+    _ = screen_after(program, each("n", "\x1b"))
+    expect screen_after(program, "z") == before
     expect ranking_on_disk() == noted and read_file("jury.json") == jury
   })
 }
@@ -518,7 +523,7 @@ test "keys that come along with s go to the question" with scenarios {
   on_a_machine(() => {
     program = start_with_sample_saved()
     (plain, noted) = (ranking_on_disk(), add_note(note))
-    expect after(program, "ssJq\r").contains(question) and ranking_on_disk() == noted
+    expect screen_after(program, "ssJq\r").contains(ranking_question) and ranking_on_disk() == noted
     program.type_text("yq")
     expect program.wait_for_exit(5s) == 0 and ranking_on_disk() == plain
   })
@@ -527,17 +532,18 @@ test "keys that come along with s go to the question" with scenarios {
 test "a save that fails uses up its yes, and doesn't count as the last one saved" with scenarios {
   on_a_machine(() => {
     program = start_with_sample_saved()
-    expect after(program, "Js").contains(saved_notice)
+    expect screen_after(program, "Js").contains(ranking_saved)
     is_noted = each(false, true)
     if is_noted { _ = add_note(note) }
     before = ranking_on_disk()
 
     main_host().edit_disk(disk => disk.free_bytes = 0)
-    expect after(program, "KKs" + if is_noted { "y" } else { "" }).contains("wasn't saved: ")
+    expect screen_after(program, "KKs" + if is_noted { "y" } else { "" }).contains("wasn't saved: ")
     expect ranking_on_disk() == before
 
     main_host().edit_disk(disk => disk.free_bytes = 1 << 20)
-    expect after(program, "s").contains(if is_noted { question } else { saved_notice })
+    expect screen_after(program, "s")
+      .contains(if is_noted { ranking_question } else { ranking_saved })
   })
 }
 
@@ -546,7 +552,7 @@ test "of two juries that save to one file at once, one is asked" with scenarios 
     write_file("jury.json", sample_jury)
     write_file("violin.json", jury_json.encode(jury_of("B A", 2)))
     (piano, violin) = (start(), start_command("violin.json ranking.txt", has_terminal: true))
-    press(violin, "", "The Jury's Ranking")
+    type_and_wait_for(violin, "", "The Jury's Ranking")
     piano.type_text("s")
     violin.type_text("s")
     _ = tasks.sleep(1s)
@@ -557,7 +563,7 @@ test "of two juries that save to one file at once, one is asked" with scenarios 
       (violin, piano)
     }
 
-    expect screen(saved).contains(saved_notice) and screen(asked).contains(question)
+    expect screen(saved).contains(ranking_saved) and screen(asked).contains(ranking_question)
   })
 }
 
@@ -566,7 +572,7 @@ test "the question gives a long name whole, as it was typed" with scenarios {
     name = "./auditions/spring-2027/piano/second-round/the-final-ranking.txt"
     write_file("jury.json", sample_jury)
     write_file(name.trim_prefix("./"), report_of(jury_of("B A", 2)))
-    asking = after(start_command("jury.json {name}", has_terminal: true), "s")
+    asking = screen_after(start_command("jury.json {name}", has_terminal: true), "s")
     expect asking.contains("{name} holds") and asking.contains("Replace it?")
   })
 }
@@ -588,10 +594,10 @@ fn check_shown_and_saved(jury: Jury, first: Str, second: Str) {
   write_file("jury.json", jury_json.encode(jury))
   program = start()
   for key in ["3", "5"] {
-    expect last_panel(after(program, key)).contains("{first} {second}")
+    expect last_panel(screen_after(program, key)).contains("{first} {second}")
   }
 
-  expect after(program, "s").contains(saved_notice)
+  expect screen_after(program, "s").contains(ranking_saved)
   expect ranking_on_disk().contains("\n{first}\n{second}\n\n")
 }
 
@@ -622,7 +628,7 @@ test "if it made none, every tie-break order is said to give the ranking" with s
 test "while nobody is ranked, neither is said" with scenarios {
   on_a_machine(() => {
     write_file("jury.json", jury_json.encode(jury_of("", 3)))
-    shown = last_panel(after(start(), each("3", "5")))
+    shown = last_panel(screen_after(start(), each("3", "5")))
     expect shown.contains("Nobody has been ranked yet.")
     expect not shown.contains(may_depend) and not shown.contains(any_order)
   })
@@ -633,8 +639,8 @@ test "a ranking that was saved without that line is asked about" with scenarios 
     program = start_with_sample_saved()
     current = ranking_on_disk()
     write_file("ranking.txt", current.replace("{may_depend}\n", ""))
-    expect after(program, "s").contains(question)
-    expect after(program, "y").contains(saved_notice) and ranking_on_disk() == current
+    expect screen_after(program, "s").contains(ranking_question)
+    expect screen_after(program, "y").contains(ranking_saved) and ranking_on_disk() == current
   })
 }
 
@@ -648,7 +654,7 @@ fn offers_shown(shown: Str) -> Text {
 
 // Presses s, and returns the file's OFFERS section and all the rest of it.
 fn save_and_split(program: HostProcess) -> (Text, Text) {
-  expect after(program, "s").contains(saved_notice)
+  expect screen_after(program, "s").contains(ranking_saved)
   text = ranking_on_disk()
   (opening, some(rest)) = text.cut_text("OFFERS\n======\n") else panic("it has no offers")
   (offers, some(ending)) = rest.cut_text("\n\nCIRCLES\n") else panic("they aren't second")
@@ -663,7 +669,7 @@ test "the sample's offers are shown and saved, and every other section is as it 
   on_a_machine(() => {
     program = start_with_sample_saved()
     plain = ranking_on_disk()
-    expect offers_shown(after(program, "6o2\rw2\r"))
+    expect offers_shown(screen_after(program, "6o2\rw2\r"))
       == "{same_offers} Offered (2 of 2) 1 Yuna Park 2 Emil Novak "
         + "Waiting list (2 of 2) 3 Noor Haddad 4 Kofi Mensah "
         + "Not offered 5 Tomás Reis 6 Alice Brandt"
@@ -684,7 +690,8 @@ test "the sample's offers are shown and saved, and every other section is as it 
         5. Tomás Reis
         6. Alice Brandt
       """
-    expect last_panel(after(program, "5n")).starts_with("OFFERS {same_offers} Offered (2 of 2)")
+    expect last_panel(screen_after(program, "5n"))
+      .starts_with("OFFERS {same_offers} Offered (2 of 2)")
   })
 }
 
@@ -692,37 +699,37 @@ test "a withdrawal passes the offer on, and outlasts a renaming and a restart" w
   on_a_machine(() => {
     first = start_with_sample_saved()
     plain = ranking_on_disk()
-    expect offers_shown(after(first, "6o2\rw2\r{to_row(1)}x"))
+    expect offers_shown(screen_after(first, "6o2\rw2\r{to_row(1)}x"))
       == "{same_offers} Offered (2 of 2) 1 Yuna Park 3 Noor Haddad "
         + "Waiting list (2 of 2) 4 Kofi Mensah 5 Tomás Reis "
         + "Not offered 6 Alice Brandt Withdrawn 2 Emil Novak"
 
     (offers, rest) = save_and_split(first)
     expect rest == plain and offers.ends_with("\nWithdrawn\n  2. Emil Novak")
-    expect offers_shown(after(first, "o1\r"))
+    expect offers_shown(screen_after(first, "o1\r"))
       .starts_with("{same_offers} Offered (1 of 1) 1 Yuna Park Waiting list (2 of 2) 3 Noor Haddad")
 
-    kept = offers_shown(after(first, "1r\x15Emil Novák\r6"))
+    kept = offers_shown(screen_after(first, "1r\x15Emil Novák\r6"))
     expect kept.ends_with("Withdrawn 2 Emil Novák") and quit(first) == 0
 
     second = start()
-    expect offers_shown(after(second, "6")) == kept
-    reinstated = offers_shown(after(second, "{to_row(5)}x"))
+    expect offers_shown(screen_after(second, "6")) == kept
+    reinstated = offers_shown(screen_after(second, "{to_row(5)}x"))
     expect reinstated.contains("(2 of 2) 2 Emil Novák") and not reinstated.contains("Withdrawn")
-    expect offers_shown(after(second, "u")) == kept
+    expect offers_shown(screen_after(second, "u")) == kept
   })
 }
 
 test "the sample's last offer is borderline, until there's no choice to make" with scenarios {
   on_a_machine(() => {
     program = start_with_sample()
-    expect offers_shown(after(program, "6o5\r")).starts_with(
+    expect offers_shown(screen_after(program, "6o5\r")).starts_with(
       "The tie-break order may have decided the offers among Tomás Reis and Alice Brandt. Offered"
     )
 
-    withdrawn = offers_shown(after(program, "{to_row(5)}x"))
+    withdrawn = offers_shown(screen_after(program, "{to_row(5)}x"))
     expect withdrawn.starts_with(same_offers) and withdrawn.ends_with("Withdrawn 6 Alice Brandt")
-    expect offers_shown(after(program, "xo9\rw2\r"))
+    expect offers_shown(screen_after(program, "xo9\rw2\r"))
       == "{same_offers} Offered (6 of 9) 1 Yuna Park 2 Emil Novak 3 Noor Haddad 4 Kofi Mensah "
         + "5 Tomás Reis 6 Alice Brandt"
   })
@@ -731,7 +738,7 @@ test "the sample's last offer is borderline, until there's no choice to make" wi
 test "an offer with no mark can be borderline" with scenarios {
   on_a_machine(() => {
     write_file("jury.json", jury_json.encode(jury_of("B D C/A, D B C/A, C A D/B", 4)))
-    expect offers_shown(after(start(), "6o1\r"))
+    expect offers_shown(screen_after(start(), "6o1\r"))
       .contains("among Ben, Ada and Dev. Offered (1 of 1) 1 Ben Not offered")
   })
 }
@@ -740,7 +747,7 @@ test "someone whom few judges ranked is noted on the screen and in the file" wit
   on_a_machine(() => {
     write_file("jury.json", jury_json.encode(jury_of("C B/AD, B D A/C, B A/CD, A C/BD, A C/BD", 4)))
     program = start()
-    expect offers_shown(after(program, "6o1\rw2\r"))
+    expect offers_shown(screen_after(program, "6o1\rw2\r"))
       == "{same_offers} Offered (1 of 1) 1 Ben "
         + "Waiting list (2 of 2) 2 Dev (ranked by 1 of 5 judges) 3 Ada Not offered 4 Cleo"
     expect save_and_split(program).0.contains("\n  2. Dev (ranked by 1 of 5 judges)\n  3. Ada\n")
@@ -750,23 +757,27 @@ test "someone whom few judges ranked is noted on the screen and in the file" wit
 test "a late candidate who withdraws no longer makes the ranking provisional" with scenarios {
   on_a_machine(() => {
     program = start_with_sample()
-    waiting = offers_shown(after(program, "1aZoe\r\x1b6o9\r"))
+    waiting = offers_shown(screen_after(program, "1aZoe\r\x1b6o9\r"))
     expect waiting.starts_with("PROVISIONAL: ") and waiting.ends_with("Not offered Zoe")
-    for key in ["3", "5"] { expect after(program, key).contains("PROVISIONAL") }
-    expect after(program, "s").contains("The provisional ranking is saved")
+    for key in ["3", "5"] { expect screen_after(program, key).contains("PROVISIONAL") }
+    expect screen_after(program, "s").contains("The provisional ranking is saved")
     expect ranking_on_disk().contains("OFFERS\n======\nPROVISIONAL: ")
 
-    expect offers_shown(after(program, "6x")).ends_with("6 Alice Brandt Withdrawn Zoe")
-    for key in ["2", "3", "4", "5", "6"] { expect not after(program, key).contains("PROVISIONAL") }
+    expect offers_shown(screen_after(program, "6x")).ends_with("6 Alice Brandt Withdrawn Zoe")
+    for key in ["2", "3", "4", "5", "6"] {
+      expect not screen_after(program, key).contains("PROVISIONAL")
+    }
+
     (offers, rest) = save_and_split(program)
     expect offers.ends_with("\nWithdrawn\n  Zoe") and not (offers + rest).contains("PROVISIONAL")
-    expect after(program, "1").contains("Zoe (withdrawn)")
+    expect screen_after(program, "1").contains("Zoe (withdrawn)")
   })
 }
 
 test "an s that's typed for a number saves nothing" with scenarios {
   on_a_machine(() => {
-    expect after(start_with_sample(), "6osix\r").contains("Type a whole number from 0 to 999.")
+    expect screen_after(start_with_sample(), "6osix\r")
+      .contains("Type a whole number from 0 to 999.")
     expect read_file("ranking.txt") is none
   })
 }
@@ -776,19 +787,19 @@ test "s treats a ranking with offers as it does one without" with scenarios {
     expect quit(start_with_sample_saved()) == 0
     plain = ranking_on_disk()
     program = start()
-    expect after(program, "6o2\rs").contains(saved_notice) and ranking_on_disk() != plain
+    expect screen_after(program, "6o2\rs").contains(ranking_saved) and ranking_on_disk() != plain
 
     noted = add_note(note)
-    expect after(program, "s").contains(question) and ranking_on_disk() == noted
-    expect after(program, "y").contains(saved_notice)
-    expect after(program, "o0\rs").contains(saved_notice) and ranking_on_disk() == plain
+    expect screen_after(program, "s").contains(ranking_question) and ranking_on_disk() == noted
+    expect screen_after(program, "y").contains(ranking_saved)
+    expect screen_after(program, "o0\rs").contains(ranking_saved) and ranking_on_disk() == plain
   })
 }
 
 test "leaving after a change to the offers warns that the ranking is out of date" with scenarios {
   on_a_machine(() => {
     program = start_with_sample_saved()
-    _ = after(program, "6{each("o1\r", "w1\r", "x")}")
+    _ = screen_after(program, "6{each("o1\r", "w1\r", "x")}")
     expect quit(program) == 0 and said(program).contains("doesn't match the jury")
   })
 }
@@ -814,7 +825,7 @@ fn notice_on_disk() -> Text? { read_file("ranking-notice.txt") }
 
 test "p saves the notice and not the ranking, and every key hint stays in view" with scenarios {
   on_a_machine(() => {
-    shown = after(start_with_sample(), "6o2\rw2\rp").replace("\u{a0}", " ")
+    shown = screen_after(start_with_sample(), "6o2\rw2\rp").replace("\u{a0}", " ")
     expect shown.contains(notice_saved) and notice_on_disk() == sample_notice
     expect read_file("ranking.txt") is none
     expect shown.contains(
@@ -827,15 +838,16 @@ test "p saves the notice and not the ranking, and every key hint stays in view" 
 test "only p brings the notice up to date, in this run or the next" with scenarios {
   on_a_machine(() => {
     first = start_with_sample()
-    expect after(first, "6o2\rw2\rp{to_row(1)}x1kkkkkr\x15Nour Haddad\rs").contains(saved_notice)
+    expect screen_after(first, "6o2\rw2\rp{to_row(1)}x1kkkkkr\x15Nour Haddad\rs")
+      .contains(ranking_saved)
     expect notice_on_disk() == sample_notice
 
     ranking = ranking_on_disk()
     offered = "AUDITION RESULTS\n\nOffered a place\n  Yuna Park\n  Nour Haddad\n"
-    expect after(first, "6p").contains(notice_saved) and quit(first) == 0
+    expect screen_after(first, "6p").contains(notice_saved) and quit(first) == 0
     expect notice_on_disk() == "{offered}\nWaiting list\n  1. Kofi Mensah\n  2. Tomás Reis\n"
 
-    expect after(start(), "6w0\rp").contains(notice_saved)
+    expect screen_after(start(), "6w0\rp").contains(notice_saved)
     expect notice_on_disk() == offered and ranking_on_disk() == ranking
   })
 }
@@ -844,21 +856,21 @@ test "p saves nothing while nobody is offered or waiting" with scenarios {
   on_a_machine(() => {
     program = start_with_sample()
     refusal = "The notice wasn't saved: nobody is offered a place or waiting."
-    expect after(program, "6p").contains(refusal) and notice_on_disk() is none
+    expect screen_after(program, "6p").contains(refusal) and notice_on_disk() is none
 
     waiting = "AUDITION RESULTS\n\nWaiting list\n  1. Yuna Park\n"
-    expect after(program, "w1\rp").contains(notice_saved) and notice_on_disk() == waiting
-    expect after(program, "up").contains(refusal) and notice_on_disk() == waiting
+    expect screen_after(program, "w1\rp").contains(notice_saved) and notice_on_disk() == waiting
+    expect screen_after(program, "up").contains(refusal) and notice_on_disk() == waiting
   })
 }
 
 test "nor while the ranking is provisional" with scenarios {
   on_a_machine(() => {
     program = start_with_sample()
-    expect after(program, "6o2\r1aZoe\r\x1b6p")
+    expect screen_after(program, "6o2\r1aZoe\r\x1b6p")
       .contains("The notice wasn't saved: the ranking is provisional.")
     expect notice_on_disk() is none
-    expect after(program, "xp").contains(notice_saved) and notice_on_disk() == two_offers
+    expect screen_after(program, "xp").contains(notice_saved) and notice_on_disk() == two_offers
   })
 }
 
@@ -871,7 +883,7 @@ test "the notice is named after the ranking's file, and goes in its folder" with
 
     write_file("jury.json", sample_jury)
     write_file("2027.spring/violin", "")
-    shown = after(start_command("jury.json {ranking}", has_terminal: true), "6o2\rp")
+    shown = screen_after(start_command("jury.json {ranking}", has_terminal: true), "6o2\rp")
     expect shown.contains("The notice is saved in {expected}.")
     expect read_file(expected) == two_offers
   })
@@ -880,15 +892,16 @@ test "the notice is named after the ranking's file, and goes in its folder" with
 test "a notice that can't be saved says why, and the chair can work on" with scenarios {
   on_a_machine(() => {
     program = start_with_sample()
-    _ = after(program, each("6o2\r", "6o1\rpo2\r"))
+    _ = screen_after(program, each("6o2\r", "6o1\rpo2\r"))
     before = notice_on_disk()
     main_host().edit_disk(disk => disk.free_bytes = 0)
-    expect after(program, "p")
+    expect screen_after(program, "p")
       .contains("The notice wasn't saved: ranking-notice.txt: the disk is full")
     expect notice_on_disk() == before
 
     main_host().edit_disk(disk => disk.free_bytes = 1 << 20)
-    expect after(program, "w2\rp").contains(notice_saved) and notice_on_disk() == sample_notice
+    expect screen_after(program, "w2\rp").contains(notice_saved)
+      and notice_on_disk() == sample_notice
     expect quit(program) == 0
   })
 }
@@ -899,11 +912,11 @@ test "p saves nothing on the other screens, and the notice has no notes" with sc
     for at, letter in ["A", "B", "C", "D"] { jury.rename_candidate(at, letter) }
     write_file("jury.json", jury_json.encode(jury))
     program = start()
-    expect last_panel(after(program, "6o1\rw2\r5nnp")).starts_with("OFFERS")
-    expect after(program, "1p2p3p4p6op\x1b").contains("D (ranked by 1 of 5 judges)")
+    expect last_panel(screen_after(program, "6o1\rw2\r5nnp")).starts_with("OFFERS")
+    expect screen_after(program, "1p2p3p4p6op\x1b").contains("D (ranked by 1 of 5 judges)")
     expect notice_on_disk() is none
 
-    expect after(program, "p").contains(notice_saved)
+    expect screen_after(program, "p").contains(notice_saved)
     expect notice_on_disk()
       == "AUDITION RESULTS\n\nOffered a place\n  B\n\nWaiting list\n  1. D\n  2. A\n"
   })
@@ -943,10 +956,10 @@ test "after any keys, p saves what the Offers screen shows, and nothing else sav
     write_file("jury.json", jury_json.encode(jury_of("B A C E/D, C A B/DE, D A/BCE", 5)))
     program = start()
     var rng = random.new(u32(each(0..20))), expected: Text? = none
-    _ = after(program, "6o2\rw2\r")
+    _ = screen_after(program, "6o2\rw2\r")
     for _ in 0..30 {
       keys = notice_keys[rng.below(notice_keys.size)]
-      shown = after(program, keys)
+      shown = screen_after(program, keys)
       if keys == "p" {
         expect shown.contains(notice_saved) == (copied_out(shown) is not none)
         expected = copied_out(shown) else expected
@@ -962,13 +975,13 @@ const notice_refused = "The notice wasn't saved: ranking-notice.txt holds someth
 test "p leaves a notice that has been added to, until it's out of the way" with scenarios {
   on_a_machine(() => {
     program = start_with_sample()
-    expect after(program, "6o2\rp").contains(notice_saved)
+    expect screen_after(program, "6o2\rp").contains(notice_saved)
     write_file("ranking-notice.txt", two_offers + note)
-    expect after(program, "w2\rp").contains(notice_question)
+    expect screen_after(program, "w2\rp").contains(notice_question)
       and notice_on_disk() == two_offers + note
 
     remove_file("ranking-notice.txt")
-    expect after(program, each("np", "y")).contains(notice_saved)
+    expect screen_after(program, each("np", "y")).contains(notice_saved)
       and notice_on_disk() == sample_notice
   })
 }
@@ -977,7 +990,7 @@ test "it leaves the jury's own file, if that has the notice's name" with scenari
   on_a_machine(() => {
     write_file("ranking-notice.txt", sample_jury)
     program = start_command("ranking-notice.txt ranking.txt", has_terminal: true)
-    expect after(program, "6o2\rp").contains(notice_refused) and quit(program) == 0
+    expect screen_after(program, "6o2\rp").contains(notice_refused) and quit(program) == 0
     expect jury_json.decode(notice_on_disk() else "").offers == 2
   })
 }
@@ -987,7 +1000,7 @@ test "of two juries that save one notice at once, one is asked" with scenarios {
     write_file("violin.json", jury_json.encode(jury_of("B A", 2)))
     piano = start_with_sample()
     violin = start_command("violin.json ranking.txt", has_terminal: true)
-    for program in [piano, violin] { _ = after(program, "6o2\r") }
+    for program in [piano, violin] { _ = screen_after(program, "6o2\r") }
     for program in [piano, violin] { program.type_text("p") }
     _ = tasks.sleep(1s)
 
@@ -1001,17 +1014,17 @@ test "of two juries that save one notice at once, one is asked" with scenarios {
 test "a notice whose save failed at a sync doesn't count as the last one saved" with scenarios {
   on_a_machine(() => {
     program = start_with_sample()
-    _ = after(program, "6o1\r1jjr\x15Yoona\r6")
+    _ = screen_after(program, "6o1\r1jjr\x15Yoona\r6")
     working_syncs = each(0, 1)
     main_host().edit_disk(disk => disk.syncs_before_failure = working_syncs)
-    expect after(program, "p").contains("The notice wasn't saved: ")
+    expect screen_after(program, "p").contains("The notice wasn't saved: ")
 
     main_host().edit_disk(disk => disk.syncs_before_failure = none)
-    _ = after(program, "1r\x15Yunah\r6p")
+    _ = screen_after(program, "1r\x15Yunah\r6p")
     if working_syncs == 1 {
       // The save had already replaced the file.
       expect screen(program).contains(notice_question)
-      _ = after(program, "y")
+      _ = screen_after(program, "y")
     }
 
     expect screen(program).contains(notice_saved)
@@ -1019,8 +1032,8 @@ test "a notice whose save failed at a sync doesn't count as the last one saved" 
   })
 }
 
-const stale_notice = "jury: ranking-notice.txt doesn't match the jury."
-const stale_ranking = "jury: ranking.txt doesn't match the jury."
+const notice_warning = "jury: ranking-notice.txt doesn't match the jury."
+const ranking_warning = "jury: ranking.txt doesn't match the jury."
 
 // The jury's file already has 2 offers and a waiting list of 2, and the Offers screen is open.
 fn start_with_offers() -> HostProcess {
@@ -1033,7 +1046,7 @@ fn start_with_offers() -> HostProcess {
 
 fn start_at_offers() -> HostProcess {
   program = start()
-  _ = after(program, "6")
+  _ = screen_after(program, "6")
   program
 }
 
@@ -1041,8 +1054,8 @@ test "leaving with a notice that offers a place to someone who has withdrawn giv
     with scenarios {
   on_a_machine(() => {
     program = start_with_offers()
-    expect after(program, "p{to_row(1)}xs").contains(saved_notice) and quit(program) == 0
-    expect said(program).contains(stale_notice) and not said(program).contains(stale_ranking)
+    expect screen_after(program, "p{to_row(1)}xs").contains(ranking_saved) and quit(program) == 0
+    expect said(program).contains(notice_warning) and not said(program).contains(ranking_warning)
     expect notice_on_disk() == sample_notice
   })
 }
@@ -1052,7 +1065,7 @@ test "a late candidate puts both files out of date, though p would save nothing"
     program = start_with_offers()
     program.type_text("sp1aZoe\r\x03")
     expect program.wait_for_exit(5s) == 130
-    expect said(program).contains(stale_notice) and said(program).contains(stale_ranking)
+    expect said(program).contains(notice_warning) and said(program).contains(ranking_warning)
   })
 }
 
@@ -1112,7 +1125,10 @@ test "leaving warns exactly if there's a notice that isn't what the Offers scree
     for _ in 0..5 {
       program = start_at_offers()
       history.push_unique(copied_out(screen(program)) else two_offers)
-      for _ in 0..rng.below(3) { _ = after(program, offers_keys[rng.below(offers_keys.size)]) }
+      for _ in 0..rng.below(3) {
+        _ = screen_after(program, offers_keys[rng.below(offers_keys.size)])
+      }
+
       current = copied_out(screen(program))
       contents = if rng.below(4) == 0 { current } else { meddled_notice(history, edit rng) }
       leave_in("ranking-notice.txt", contents)
@@ -1126,7 +1142,7 @@ test "leaving warns exactly if there's a notice that isn't what the Offers scree
 
       expect program.wait_for_exit(10s) == exit_code and notice_on_disk() == contents
       is_stale = contents is some(text) and is_a_notice(text) and contents != current
-      expect program.stderr().contains(stale_notice) == is_stale
+      expect program.stderr().contains(notice_warning) == is_stale
     }
   })
 }
@@ -1150,26 +1166,27 @@ const notice_without_emil = """
 test "a notice that has been edited is only replaced after a yes" with scenarios {
   on_a_machine(() => {
     program = start_with_offers()
-    expect after(program, "p").contains(notice_saved)
+    expect screen_after(program, "p").contains(notice_saved)
     edited = sample_notice.replace("Emil Novak\n", "Emil Novak\n  Alice Brandt\n")
     write_file("ranking-notice.txt", edited)
-    asking = after(program, "p")
+    asking = screen_after(program, "p")
     expect notice_on_disk() == edited and asking.contains(notice_question)
-    for key in ["\r", "s", "p", "q"] { expect after(program, key) == asking }
-    expect after(program, "n").contains("The notice wasn't saved.") and notice_on_disk() == edited
+    for key in ["\r", "s", "p", "q"] { expect screen_after(program, key) == asking }
+    expect screen_after(program, "n").contains("The notice wasn't saved.")
+      and notice_on_disk() == edited
 
-    expect after(program, "p").contains(notice_question)
+    expect screen_after(program, "p").contains(notice_question)
     edited_twice = edited + "Reply by Friday.\n"
     write_file("ranking-notice.txt", edited_twice)
-    expect after(program, "y").contains(notice_question) and notice_on_disk() == edited_twice
-    expect after(program, "y").contains(notice_saved) and notice_on_disk() == sample_notice
+    expect screen_after(program, "y").contains(notice_question) and notice_on_disk() == edited_twice
+    expect screen_after(program, "y").contains(notice_saved) and notice_on_disk() == sample_notice
     expect read_file("ranking.txt") is none
 
-    expect after(program, "{to_row(1)}xp").contains(notice_saved)
+    expect screen_after(program, "{to_row(1)}xp").contains(notice_saved)
     expect notice_on_disk() == notice_without_emil
 
     write_file("ranking-notice.txt", "eggs")
-    refused = after(program, "p")
+    refused = screen_after(program, "p")
     expect refused.contains(notice_refused) and not refused.contains(notice_question)
     expect notice_on_disk() == "eggs"
   })
@@ -1178,12 +1195,13 @@ test "a notice that has been edited is only replaced after a yes" with scenarios
 test "a notice that an earlier run left out of date is replaced after a yes" with scenarios {
   on_a_machine(() => {
     first = start_with_offers()
-    expect after(first, "p{to_row(1)}xs").contains(saved_notice) and quit(first) == 0
+    expect screen_after(first, "p{to_row(1)}xs").contains(ranking_saved) and quit(first) == 0
 
     second = start_at_offers()
-    asking = after(second, "p")
+    asking = screen_after(second, "p")
     expect notice_on_disk() == sample_notice and asking.contains(notice_question)
-    expect after(second, "y").contains(notice_saved) and notice_on_disk() == notice_without_emil
+    expect screen_after(second, "y").contains(notice_saved)
+      and notice_on_disk() == notice_without_emil
     expect quit(second) == 0 and second.stderr().is_empty()
   })
 }
@@ -1191,13 +1209,13 @@ test "a notice that an earlier run left out of date is replaced after a yes" wit
 test "so is one with a misspelled name" with scenarios {
   on_a_machine(() => {
     first = start_with_offers()
-    expect after(first, "1r\x15Nour Hadad\r6p").contains(notice_saved)
+    expect screen_after(first, "1r\x15Nour Hadad\r6p").contains(notice_saved)
     first.type_text("1r\x15Nour Haddad\r")
     expect quit(first) == 0
 
     second = start_at_offers()
-    expect after(second, "p").contains(notice_question)
-    expect after(second, "y").contains(notice_saved)
+    expect screen_after(second, "p").contains(notice_question)
+    expect screen_after(second, "y").contains(notice_saved)
     expect notice_on_disk() == sample_notice.replace("1. Noor Haddad", "1. Nour Haddad")
   })
 }
@@ -1205,10 +1223,10 @@ test "so is one with a misspelled name" with scenarios {
 test "p asks before it replaces a newer notice from a second copy" with scenarios {
   on_a_machine(() => {
     (first, second) = (start_with_offers(), start_at_offers())
-    expect after(first, "{to_row(1)}xp").contains(notice_saved)
-    asking = after(second, "p")
+    expect screen_after(first, "{to_row(1)}xp").contains(notice_saved)
+    asking = screen_after(second, "p")
     expect notice_on_disk() == notice_without_emil and asking.contains(notice_question)
-    expect after(second, "\x1b").contains("The notice wasn't saved.")
+    expect screen_after(second, "\x1b").contains("The notice wasn't saved.")
     expect notice_on_disk() == notice_without_emil
   })
 }
@@ -1238,12 +1256,12 @@ fn check_drawn_notices(seed: u32) {
         leave_in("ranking-notice.txt", expected.contents)
       }
       5..=9 if not is_asking => {
-        current = copied_out(after(program, offers_keys[rng.below(offers_keys.size)]))
+        current = copied_out(screen_after(program, offers_keys[rng.below(offers_keys.size)]))
       }
       else => {
         key = if is_asking { answer_keys[rng.below(answer_keys.size)] } else { "p" }
         message = if current is some(text) { expected.press(key, text) } else { "wasn't saved: " }
-        shown = after(program, key)
+        shown = screen_after(program, key)
         expect notice_on_disk() == expected.contents and shown.contains(message)
         expect shown.contains(notice_question) == (message == notice_question)
       }

@@ -1,4 +1,4 @@
-// A slow and obvious version of who gets what, written from the ticket's words.
+// A slow and obvious version of who gets what, written from README.md and NOTES.md.
 import random
 import ./jury { Jury, Quota }
 import ./model { Scores, lane_from, margin_of, permutations, random_jury, slow_count }
