@@ -1,46 +1,27 @@
 // These tests run the real main on a simulated machine, where waiting takes no time.
 import random
 import tasks
-import extra/tui
 import server/scenarios {
   HostProcess, becomes_true, main_host, power_loss, read_file, remove_file, run_command,
   start_command, write_file,
 }
 import ./jury { Jury }
 import ./phrases { any_order, may_depend }
-import ./ranking { rank }
 import ./samples { jury_of }
-
-const arguments = "jury.json ranking.txt"
-
-fn on_a_machine(scene: fn()) { scenarios.run(main, autostart: false, scene) }
-
-fn screen(program: HostProcess) -> Text {
-  var pane = tui.Pane.new(80, 24, 0)
-  _ = pane.push(program.terminal_output().bytes)
-  pane.frame(0).text()
+import ./whole_program/fixtures {
+  add_note, leave_in, note, notice_on_disk, ranking_on_disk, report_of, sample_jury, sample_notice,
+  saved_names, setup_keys, start_at_offers, start_with_offers, start_with_sample,
+  start_with_sample_saved, to_row, two_offers,
+}
+import ./whole_program/machine {
+  arguments, quit, said, screen, screen_after, start, type_and_wait_for,
+}
+import ./whole_program/messages {
+  notice_question, notice_refused, notice_saved, notice_warning, ranking_question, ranking_saved,
+  ranking_warning,
 }
 
-// Types the keys, and waits for the screen to show the text.
-fn type_and_wait_for(program: HostProcess, keys: Str, expected: Str) {
-  program.type_text(keys)
-  expect becomes_true(2s, () => screen(program).contains(expected))
-}
-
-fn start() -> HostProcess {
-  program = start_command(arguments, has_terminal: true)
-  type_and_wait_for(program, "", "The Jury's Ranking")
-  program
-}
-
-fn quit(program: HostProcess) -> Int? {
-  program.type_text("q")
-  program.wait_for_exit(5s)
-}
-
-fn saved_names() -> List<Text> {
-  jury_json.decode(read_file("jury.json") else return []).candidate_names()
-}
+pub fn on_a_machine(scene: fn()) { scenarios.run(main, autostart: false, scene) }
 
 test "the work is saved on quitting, and the next run carries on from it" with scenarios {
   on_a_machine(() => {
@@ -168,11 +149,6 @@ test "it says so if there's no terminal" with scenarios {
   })
 }
 
-// Enters two candidates and one judge, who is yet to place them.
-const setup_keys = "aAda\rBen\r\x1blaIto\r\x1bfy"
-
-fn said(program: HostProcess) -> Text { program.stderr() + program.terminal_output() }
-
 test "s saves the ranking with its reasoning" with scenarios {
   on_a_machine(() => {
     program = start()
@@ -267,39 +243,6 @@ test "a ranking doesn't replace minutes that begin with the same words" with sce
   })
 }
 
-const sample_jury: [u8] = embed "../examples/piano.json"
-const note = "Confirmed by the dean.\n"
-const ranking_question = "ranking.txt holds a different ranking, or has been edited. Replace it?"
-const ranking_saved = "The final ranking is saved in ranking.txt."
-
-// Types the keys, and returns the screen once all that they lead to has happened.
-fn screen_after(program: HostProcess, keys: Str) -> Text {
-  program.type_text(keys)
-  _ = tasks.sleep(1s)
-  screen(program)
-}
-
-fn ranking_on_disk() -> Text {
-  read_file("ranking.txt") else panic("there's no ranking's file")
-}
-
-// Adds to the end of the ranking's file, and returns all that it then holds.
-fn add_note(text: Str) -> Text {
-  write_file("ranking.txt", ranking_on_disk() + text)
-  ranking_on_disk()
-}
-
-fn start_with_sample() -> HostProcess {
-  write_file("jury.json", sample_jury)
-  start()
-}
-
-fn start_with_sample_saved() -> HostProcess {
-  program = start_with_sample()
-  expect screen_after(program, "s").contains(ranking_saved)
-  program
-}
-
 test "a ranking that the chair has left alone is replaced with no question" with scenarios {
   on_a_machine(() => {
     first = start_with_sample_saved()
@@ -373,8 +316,6 @@ test "nor does it cover a shopping list" with scenarios {
   })
 }
 
-fn report_of(jury: Jury) -> Text { report.as_text(jury, rank(jury.lanes, jury.candidates.size)) }
-
 fn report_of_saved_jury() -> Text { report_of(jury_json.decode(read_file("jury.json") else "")) }
 
 const shopping_list = "shopping list"
@@ -443,10 +384,6 @@ fn meddled(contents: Text?, history: [Text], edit rng: random.Rng) -> Text? {
     5 | 6 => if contents is some(text) and not text.is_empty() { text + "\n" } else { contents }
     else => earlier
   }
-}
-
-fn leave_in(name: Str, contents: Text?) {
-  if contents is some(text) { write_file(name, text) } else { remove_file(name) }
 }
 
 const saving_keys: List<Text> = ["s", "s", "s", "s", "y", "y", "n", "\x1b", "J", "K", "l", "u"]
@@ -661,9 +598,6 @@ fn save_and_split(program: HostProcess) -> (Text, Text) {
   (offers, "{opening}CIRCLES\n{ending}")
 }
 
-// Returns the keys that take the cursor to a row of the sample's Offers screen.
-fn to_row(row: Size) -> Text { "k".repeat(6) + "j".repeat(row) }
-
 test "the sample's offers are shown and saved, and every other section is as it was"
     with scenarios {
   on_a_machine(() => {
@@ -803,25 +737,6 @@ test "leaving after a change to the offers warns that the ranking is out of date
     expect quit(program) == 0 and said(program).contains("doesn't match the jury")
   })
 }
-
-const notice_saved = "The notice is saved in ranking-notice.txt."
-
-const sample_notice = """
-  AUDITION RESULTS
-
-  Offered a place
-    Yuna Park
-    Emil Novak
-
-  Waiting list
-    1. Noor Haddad
-    2. Kofi Mensah
-
-  """
-
-const two_offers = "AUDITION RESULTS\n\nOffered a place\n  Yuna Park\n  Emil Novak\n"
-
-fn notice_on_disk() -> Text? { read_file("ranking-notice.txt") }
 
 test "p saves the notice and not the ranking, and every key hint stays in view" with scenarios {
   on_a_machine(() => {
@@ -970,8 +885,6 @@ test "after any keys, p saves what the Offers screen shows, and nothing else sav
   })
 }
 
-const notice_refused = "The notice wasn't saved: ranking-notice.txt holds something else"
-
 test "p leaves a notice that has been added to, until it's out of the way" with scenarios {
   on_a_machine(() => {
     program = start_with_sample()
@@ -1030,24 +943,6 @@ test "a notice whose save failed at a sync doesn't count as the last one saved" 
     expect screen(program).contains(notice_saved)
     expect notice_on_disk() == "AUDITION RESULTS\n\nOffered a place\n  Yunah\n"
   })
-}
-
-const notice_warning = "jury: ranking-notice.txt doesn't match the jury."
-const ranking_warning = "jury: ranking.txt doesn't match the jury."
-
-// The jury's file already has 2 offers and a waiting list of 2, and the Offers screen is open.
-fn start_with_offers() -> HostProcess {
-  var jury = jury_json.decode(sample_jury)
-  jury.set_offers(2)
-  jury.set_waiting_list(2)
-  write_file("jury.json", jury_json.encode(jury))
-  start_at_offers()
-}
-
-fn start_at_offers() -> HostProcess {
-  program = start()
-  _ = screen_after(program, "6")
-  program
 }
 
 test "leaving with a notice that offers a place to someone who has withdrawn gives a warning"
@@ -1146,9 +1041,6 @@ test "leaving warns exactly if there's a notice that isn't what the Offers scree
     }
   })
 }
-
-const notice_question =
-  "ranking-notice.txt holds a different notice, or has been edited. Replace it?"
 
 const notice_without_emil = """
   AUDITION RESULTS
