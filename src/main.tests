@@ -8,6 +8,7 @@ import server/scenarios {
 import ./jury { Jury }
 import ./phrases { any_order, may_depend }
 import ./samples { jury_of }
+import ./screens/reading { above_panels, last_panel }
 import ./whole_program/fixtures {
   add_note, leave_in, note, notice_on_disk, ranking_on_disk, report_of, sample_jury, sample_notice,
   saved_names, setup_keys, start_at_offers, start_with_offers, start_with_sample,
@@ -514,18 +515,6 @@ test "the question gives a long name whole, as it was typed" with scenarios {
   })
 }
 
-// Returns the words of the last panel on the screen, without its line breaks or its scroll bar.
-fn last_panel(shown: Str) -> Text {
-  var text = ""
-  for line in shown.replace("┃", "").lines() {
-    if not line.starts_with("│") { continue }
-    cells = line.split_text("│").filter(cell => not cell.is_empty())
-    text += " {cells[cells.size - 1]}"
-  }
-
-  text.words().list().join(" ")
-}
-
 // Checks that one line follows the other on the Ranking and Reasoning screens, and in the file.
 fn check_shown_and_saved(jury: Jury, first: Str, second: Str) {
   write_file("jury.json", jury_json.encode(jury))
@@ -584,10 +573,7 @@ test "a ranking that was saved without that line is asked about" with scenarios 
 const same_offers = "Every tie-break order gives these offers."
 
 // Returns the words of the Offers screen's lines and groups, without the borders around them.
-fn offers_shown(shown: Str) -> Text {
-  (above, some(panel)) = shown.cut_text("╭") else panic("there's no panel")
-  (above.lines()[1..].join(" ") + " " + last_panel(panel)).words().list().join(" ")
-}
+fn offers_shown(shown: Str) -> Text { "{above_panels(shown)} {last_panel(shown)}" }
 
 // Presses s, and returns the file's OFFERS section and all the rest of it.
 fn save_and_split(program: HostProcess) -> (Text, Text) {

@@ -3,26 +3,13 @@ import /src/model { CandidateCount }
 import /src/offers_model { random_audition }
 import /src/samples { jury_of }
 import ./chair { Chair }
-
-// Returns the rows of the panel that aren't blank.
-fn listed(screen: Str) -> List<Text> {
-  screen.lines()
-    .filter(line => line.starts_with("│"))
-    .map(line => line.replace("│", "").words().list().join(" "))
-    .filter(line => not line.is_empty())
-}
-
-// Returns the words between the header and the panel, without their line breaks or scroll bar.
-fn summary(screen: Str) -> Text {
-  (above, _) = screen.cut_text("╭")
-  above.lines()[1..].join(" ").replace("┃", "").replace("│", "").words().list().join(" ")
-}
+import ./reading { above_panels, filled_rows }
 
 test "the screen shows what the slow model does" (seed: u32, count: CandidateCount) {
   audition = random_audition(seed, count)
   var chair = Chair.new(audition.jury())
   screen = chair.press("6")
-  expect [summary(screen)] + listed(screen) == audition.slow_lines()
+  expect [above_panels(screen)] + filled_rows(screen) == audition.slow_lines()
 }
 
 test "the header has room for every screen's name in 80 columns" {
@@ -34,12 +21,12 @@ test "x withdraws and reinstates, and either can be undone" {
   var jury = jury_of("A B C", 3)
   jury.set_offers(1)
   var chair = Chair.new(jury)
-  before = listed(chair.press("6"))
-  after = listed(chair.press("x"))
+  before = filled_rows(chair.press("6"))
+  after = filled_rows(chair.press("x"))
   expect after == ["Offered (1 of 1)", "2 Ben", "Not offered", "3 Cleo", "Withdrawn", "1 Ada"]
-  expect listed(chair.press("x")) == before
-  expect listed(chair.press("u")) == after
-  expect listed(chair.press("u")) == before
+  expect filled_rows(chair.press("x")) == before
+  expect filled_rows(chair.press("u")) == after
+  expect filled_rows(chair.press("u")) == before
 }
 
 test "the cursor goes through every candidate, in the order that they're shown" {
@@ -57,7 +44,7 @@ test "x is refused until the tie-break order is fixed" {
   var chair = Chair.new(Jury.new())
   screen = chair.press("{each("", "aAda\r\x1b")}6jx")
   expect screen.contains("Nobody can withdraw until the tie-break order is fixed.")
-  expect summary(screen) == "Nobody has been ranked yet." and not screen.contains("Withdrawn")
+  expect above_panels(screen) == "Nobody has been ranked yet." and not screen.contains("Withdrawn")
 }
 
 test "it does nothing in a fixed order that's empty" {
@@ -75,10 +62,10 @@ test "a long list of the borderline scrolls, and leaves room for the groups" {
   jury.set_offers(1)
   var chair = Chair.new(jury)
   screen = chair.press("6")
-  expect summary(screen)
+  expect above_panels(screen)
     .starts_with("The tie-break order may have decided the offers among Player 1,")
-  expect listed(screen)[..2] == ["Offered (1 of 1)", "1 Player 1"]
-  expect summary(chair.press("\x1b[6~".repeat(3))).ends_with("Player 99 and Player 100.")
+  expect filled_rows(screen)[..2] == ["Offered (1 of 1)", "1 Player 1"]
+  expect above_panels(chair.press("\x1b[6~".repeat(3))).ends_with("Player 99 and Player 100.")
 }
 
 fn Chair.numbers(self) -> (Size, Size) { (@app.jury().offers, @app.jury().waiting_list) }

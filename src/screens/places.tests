@@ -2,6 +2,7 @@ import /src/model { lane_from, random_jury, slow_count }
 import /src/phrases { name }
 import /src/samples { jury_of, jury_with }
 import ./chair { Chair }
+import ./reading { Panel, panel_rows }
 
 test "selecting two candidates explains their positions, and a third replaces the second" {
   var chair = Chair.new(jury_of("A B C", 4))
@@ -33,14 +34,6 @@ test "a long explanation scrolls" {
   expect chair.press("\x1b[6~\x1b[6~").contains("For Cleo")
 }
 
-// Returns the rows of the last panel on the screen, or else of the first.
-fn panel_rows(screen: Str, is_last: Bool) -> List<Text> {
-  screen.lines().filter(line => line.starts_with("│")).map(line => {
-    cells = line.split_text("│").list()
-    cells[if is_last { cells.size - 2 } else { 1 }].words().list().join(" ")
-  })
-}
-
 test "this screen and the lanes' show the slow model's order, and mark whom the tie rule helped" (
   seed: u32,
 ) {
@@ -54,8 +47,8 @@ test "this screen and the lanes' show the slow model's order, and mark whom the 
   }
 
   var chair = Chair.new(jury_with(scores.map(given => lane_from(given)), 7))
-  for (key, is_last) in [("2", true), ("3", false)] {
-    shown = panel_rows(chair.press(key), is_last)
+  for (key, panel) in [("2", Panel.last), ("3", Panel.first)] {
+    shown = panel_rows(chair.press(key), panel)
     expect shown[..wanted.size] == wanted
     expect shown.has("* tie rule helped") == not expected.helped.is_empty()
   }

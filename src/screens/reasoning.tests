@@ -1,7 +1,8 @@
 import /src/samples { jury_of }
 import ./chair { Chair }
+import ./reading { panel_rows }
 
-fn top_line(screen: Str) -> Text { screen.lines()[2].trim_prefix("│").trim() }
+fn top_line(screen: Str) -> Text { panel_rows(screen, :first)[0] }
 
 test "the report can be read by line and by section" {
   var chair = Chair.new(jury_of("A B C, B C A, C A B", 3))
