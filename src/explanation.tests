@@ -1,9 +1,9 @@
 import ./model {
-  Expected, Scores, lane_from, margin_of, random_jury, reaches, slow_count, varied_juries,
+  Expected, Scores, jury_from, margin_of, random_jury, reaches, slow_count, varied_juries,
 }
 import ./phrases { level_pair, listed, name, ordinals, read_chain, score }
 import ./ranking { rank }
-import ./samples { jury_of, jury_with }
+import ./samples { jury_of }
 
 // The two can be given in either order.
 fn explained(pictures: Str, a: Size, b: Size) -> Text {
@@ -170,7 +170,7 @@ fn expected_ballots(scores: [Scores], a: Size, b: Size) -> List<Text> {
 }
 
 fn check_explanations(scores: [Scores]) {
-  jury = jury_with(scores.map(given => lane_from(given)), 7)
+  jury = jury_from(scores, 7)
   ranking = rank(jury.lanes, 7)
   expected = slow_count(scores, 7)
   for low, below in expected.places {

@@ -1,4 +1,4 @@
-import ./model { lane_from, random_jury }
+import ./model { lanes_from, random_jury }
 import ./ranking { rank }
 import ./samples { lanes_of, letters }
 import ./tally
@@ -37,7 +37,7 @@ fn is_chain(chain: Chain, ranking: Ranking, from: Size, to: Size) -> Bool {
 }
 
 test "every pair has grounds, and they're true" (seed: u32) {
-  lanes = random_jury(seed, 8).map(scores => lane_from(scores))
+  lanes = lanes_from(random_jury(seed, 8))
   ranking = rank(lanes, 8)
   for low, below in ranking.places {
     for high, above in ranking.places[..low] {

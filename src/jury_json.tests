@@ -1,5 +1,5 @@
-import ./model { lane_from, random_jury }
-import ./samples { jury_of, jury_with, picture_of }
+import ./model { jury_from, random_jury }
+import ./samples { jury_of, picture_of }
 
 test "a file that's written by hand is read" {
   jury = decode(`
@@ -13,7 +13,7 @@ test "a file that's written by hand is read" {
 }
 
 test "a jury reads back as it was" (seed: u32) {
-  var jury = jury_with(random_jury(seed, 6).map(scores => lane_from(scores)), 6)
+  var jury = jury_from(random_jury(seed, 6), 6)
   jury.add_candidate(`"Late" \ Zoë`)
   expect decode(encode(jury)) == jury
 }

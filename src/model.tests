@@ -2,8 +2,10 @@
 // none of the program's code.
 import random
 import ./decisions { Decision, Verdict }
+import ./jury { Jury }
 import ./lane { Lane }
 import ./ranking { Place, rank }
+import ./samples { jury_with }
 import ./tally { Majority }
 import ./tie_rule { Use, helped, uses_in }
 
@@ -27,7 +29,7 @@ pub fn random_jury(seed: u32, candidate_count: Size) -> List<Scores> {
   jury
 }
 
-pub fn lane_from(scores: Scores) -> Lane {
+fn lane_from(scores: Scores) -> Lane {
   var lane = Lane.new("Judge")
   for score in reverse 0..6 {
     var is_first = true
@@ -40,6 +42,13 @@ pub fn lane_from(scores: Scores) -> Lane {
   }
 
   lane
+}
+
+pub fn lanes_from(jury: [Scores]) -> List<Lane> { jury.map(scores => lane_from(scores)) }
+
+// Returns the program's own form of this jury, with the names that `jury_with` gives.
+pub fn jury_from(jury: [Scores], candidate_count: Size) -> Jury {
+  jury_with(lanes_from(jury), candidate_count)
 }
 
 pub fn votes(jury: [Scores], a: Size, b: Size) -> Size {
@@ -118,7 +127,7 @@ pub fn slow_count(jury: [Scores], count: Size) -> Expected {
 }
 
 fn real_count(jury: [Scores], count: Size) -> Expected {
-  ranking = rank(jury.map(scores => lane_from(scores)), count)
+  ranking = rank(lanes_from(jury), count)
   Expected {
     decisions: ranking.decisions,
     places: ranking.places,
@@ -187,7 +196,7 @@ test "a use is called decisive exactly if another tie-break order gives another 
   seed: u32,
 ) {
   jury = random_jury(seed, 5)
-  ranking = rank(jury.map(scores => lane_from(scores)), 5)
+  ranking = rank(lanes_from(jury), 5)
   expect uses_in(ranking).any(use => use.is_decisive())
     == another_order_differs(jury, 5, ranking.places)
 }

@@ -1,10 +1,9 @@
 // A slow and obvious version of who gets what, written from README.md and NOTES.md.
 import random
 import ./jury { Jury, Quota }
-import ./model { Scores, lane_from, margin_of, permutations, random_jury, slow_count }
+import ./model { Scores, jury_from, margin_of, permutations, random_jury, slow_count }
 import ./offers { Allocation }
 import ./phrases { listed, name }
-import ./samples { jury_with }
 import ./tally { Majority }
 
 // All that the offers depend on.
@@ -32,7 +31,7 @@ pub fn random_audition(seed: u32, count: Size) -> Audition {
 }
 
 pub fn Audition.jury(self) -> Jury {
-  var jury = jury_with(@scores.map(given => lane_from(given)), @count)
+  var jury = jury_from(@scores, @count)
   jury.set_offers(@offers)
   jury.set_waiting_list(@waiting_list)
   for candidate in @withdrawn { jury.toggle_withdrawal(candidate) }

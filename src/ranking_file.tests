@@ -3,14 +3,13 @@ import system { FakeDisk }
 import ./app { App }
 import ./document_file { Refusal }
 import ./jury { Jury }
-import ./model { CandidateCount, lane_from, random_jury }
+import ./model { CandidateCount, jury_from, random_jury }
 import ./ranking { rank }
-import ./samples { jury_with }
 
 with Fs, Disk, FileInfo, FileControl = FakeDisk.new()
 
 fn drawn_report(seed: u32, count: Size) -> Text {
-  jury = jury_with(random_jury(seed, count).map(scores => lane_from(scores)), count)
+  jury = jury_from(random_jury(seed, count), count)
   report.as_text(jury, rank(jury.lanes, count))
 }
 

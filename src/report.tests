@@ -1,11 +1,11 @@
 import ./model {
-  CandidateCount, Expected, Scores, another_order_differs, lane_from, margin_of, random_jury,
+  CandidateCount, Expected, Scores, another_order_differs, jury_from, margin_of, random_jury,
   slow_count, varied_juries, votes,
 }
 import ./offers_model { random_audition }
 import ./phrases { any_order, level_pair, listed, may_depend, name, ordinals, read_chain, score }
 import ./ranking { rank }
-import ./samples { jury_of, jury_with }
+import ./samples { jury_of }
 
 const circle_report: [u8] = embed "../test/circle_report.txt"
 
@@ -41,7 +41,7 @@ test "the tie-break order is given as it was fixed, even after a swap by names t
 }
 
 test "every use of the tie rule, every circle and every pair is written down" (seed: u32) {
-  jury = jury_with(random_jury(seed, 7).map(scores => lane_from(scores)), 7)
+  jury = jury_from(random_jury(seed, 7), 7)
   ranking = rank(jury.lanes, 7)
   [_, circles, ties, _, pairs, _] = sections(jury, ranking) else panic("a section is missing")
 
@@ -58,7 +58,7 @@ test "the jury is warned if another tie-break order would move anyone, and else 
   count: FewCandidates,
 ) {
   scores = random_jury(seed, count)
-  jury = jury_with(scores.map(given => lane_from(given)), count)
+  jury = jury_from(scores, count)
   ranking = rank(jury.lanes, count)
   could_move = another_order_differs(scores, count, ranking.places)
   for lines in [summary(jury, ranking), as_text(jury, ranking).lines().map(line => "{line}")] {
@@ -188,7 +188,7 @@ fn names_given(given: Scores, wanted: Int?) -> List<Text> {
 }
 
 fn check_report(scores: [Scores], count: Size) {
-  jury = jury_with(scores.map(given => lane_from(given)), count)
+  jury = jury_from(scores, count)
   ranking = rank(jury.lanes, count)
   expected = slow_count(scores, count)
   parts = sections(jury, ranking)
@@ -243,8 +243,7 @@ test "it comes second, says what the slow model does, and changes no other secti
   count: CandidateCount,
 ) {
   audition = random_audition(seed, count)
-  (jury, plain) =
-    (audition.jury(), jury_with(audition.scores.map(given => lane_from(given)), count))
+  (jury, plain) = (audition.jury(), jury_from(audition.scores, count))
   var parts = sections(jury, rank(jury.lanes, count))
   if audition.offers > 0 or audition.waiting_list > 0 or not audition.withdrawn.is_empty() {
     added = parts.remove(1)

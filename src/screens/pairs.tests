@@ -1,6 +1,6 @@
-import /src/model { lane_from, random_jury, slow_count, votes }
+import /src/model { jury_from, random_jury, slow_count, votes }
 import /src/phrases { name }
-import /src/samples { jury_of, jury_with }
+import /src/samples { jury_of }
 import ./chair { Chair }
 
 test "the grid marks skipped majorities and level pairs" {
@@ -23,7 +23,7 @@ test "each cell of the grid has the slow model's score and verdict" (seed: u32) 
   var order = expected.places.map(place => place.candidate)
   for candidate in 0..7 { order.push_unique(candidate) }
 
-  var chair = Chair.new(jury_with(scores.map(given => lane_from(given)), 7))
+  var chair = Chair.new(jury_from(scores, 7))
   grid = chair.press("4").replace("│", "").lines()[2..10].map(line => line.words().list().join(" "))
   expect grid[0] == order.map(candidate => name(candidate)).join(" ")
   for row, a in order {

@@ -1,6 +1,6 @@
-import /src/model { lane_from, random_jury, slow_count }
+import /src/model { jury_from, random_jury, slow_count }
 import /src/phrases { name }
-import /src/samples { jury_of, jury_with }
+import /src/samples { jury_of }
 import ./chair { Chair }
 import ./reading { Panel, panel_rows }
 
@@ -46,7 +46,7 @@ test "this screen and the lanes' show the slow model's order, and mark whom the 
     )
   }
 
-  var chair = Chair.new(jury_with(scores.map(given => lane_from(given)), 7))
+  var chair = Chair.new(jury_from(scores, 7))
   for (key, panel) in [("2", Panel.last), ("3", Panel.first)] {
     shown = panel_rows(chair.press(key), panel)
     expect shown[..wanted.size] == wanted
