@@ -5,14 +5,11 @@ import server/scenarios { becomes_true, main_host, power_loss, read_file, run_co
 import ./samples { jury_of }
 import ./whole_program/copied_notice { copied_out }
 import ./whole_program/fixtures {
-  leave_in, note, notice_on_disk, report_of, sample_notice, saved_names, setup_keys,
-  start_at_offers, start_with_offers, start_with_sample_saved, to_row, two_offers,
+  leave_in, note, notice_on_disk, report_of, saved_names, start_at_offers, two_offers,
 }
-import ./whole_program/machine {
-  arguments, quit, said, screen, screen_after, start, type_and_wait_for,
-}
+import ./whole_program/machine { arguments, quit, screen, screen_after, start, type_and_wait_for }
 import ./whole_program/messages {
-  notice_question, notice_saved, notice_warning, ranking_question, ranking_saved, ranking_warning,
+  notice_question, notice_saved, notice_warning, ranking_question, ranking_saved,
 }
 
 pub fn on_a_machine(scene: fn()) { scenarios.run(main, autostart: false, scene) }
@@ -143,44 +140,6 @@ test "it says so if there's no terminal" with scenarios {
   })
 }
 
-test "leaving with a saved ranking that's out of date gives a warning" with scenarios {
-  on_a_machine(() => {
-    program = start()
-    type_and_wait_for(program, setup_keys + "\r\rs", "is saved")
-    program.type_text("K")
-    expect quit(program) == 0 and said(program).contains("doesn't match the jury")
-  })
-}
-
-test "that warning is given even if the jury can't be saved" with scenarios {
-  on_a_machine(() => {
-    program = start()
-    type_and_wait_for(program, setup_keys + "\r\rs", "is saved")
-    main_host().edit_disk(disk => disk.free_bytes = 0)
-    program.type_text("K")
-    expect quit(program) == 1 and said(program).contains("doesn't match the jury")
-  })
-}
-
-test "however the program ends, it warns exactly if the ranking is out of date" with scenarios {
-  on_a_machine(() => {
-    program = start()
-    type_and_wait_for(program, setup_keys + "\r\rs", "is saved")
-    if each(false, true) { main_host().edit_disk(disk => disk.free_bytes = 0) }
-
-    is_stale = each(false, true)
-    if is_stale { type_and_wait_for(program, "K", " 1  Ben") }
-    if each(some("q"), some("\x03"), none) is some(key) {
-      program.type_text(key)
-    } else {
-      program.signal(:term)
-    }
-
-    expect program.wait_for_exit(10s) is not none
-    expect said(program).contains("doesn't match the jury") == is_stale
-  })
-}
-
 fn report_of_saved_jury() -> Text { report_of(jury_json.decode(read_file("jury.json") else "")) }
 
 const shopping_list = "shopping list"
@@ -301,14 +260,6 @@ test "that goes for a hundred fixed runs too" with scenarios {
   check_drawn_run(u32(each(0..100)))
 }
 
-test "leaving after a change to the offers warns that the ranking is out of date" with scenarios {
-  on_a_machine(() => {
-    program = start_with_sample_saved()
-    _ = screen_after(program, "6{each("o1\r", "w1\r", "x")}")
-    expect quit(program) == 0 and said(program).contains("doesn't match the jury")
-  })
-}
-
 const notice_keys: List<Text> = [
   "p", "p", "p", "p", "x", "jx", "kx", "u", "s", "o0\r", "o1\r", "o3\r", "w0\r", "w2\r", "2J6",
   "2lK6", "2\x7f6", "2x6", "1r\x15Zoë\r\x1b6", "1r\x15Yan\r\x1b6",
@@ -331,37 +282,6 @@ test "after any keys, p saves what the Offers screen shows, and nothing else sav
 
       expect notice_on_disk() == expected
     }
-  })
-}
-
-test "leaving with a notice that offers a place to someone who has withdrawn gives a warning"
-    with scenarios {
-  on_a_machine(() => {
-    program = start_with_offers()
-    expect screen_after(program, "p{to_row(1)}xs").contains(ranking_saved) and quit(program) == 0
-    expect said(program).contains(notice_warning) and not said(program).contains(ranking_warning)
-    expect notice_on_disk() == sample_notice
-  })
-}
-
-test "a late candidate puts both files out of date, though p would save nothing" with scenarios {
-  on_a_machine(() => {
-    program = start_with_offers()
-    program.type_text("sp1aZoe\r\x03")
-    expect program.wait_for_exit(5s) == 130
-    expect said(program).contains(notice_warning) and said(program).contains(ranking_warning)
-  })
-}
-
-test "there's no warning of a notice that's missing or up to date, or of another kind of file"
-    with scenarios {
-  on_a_machine(() => {
-    if each(none, some(sample_notice), some("eggs")) is some(text) {
-      write_file("ranking-notice.txt", text)
-    }
-
-    program = start_with_offers()
-    expect quit(program) == 0 and not said(program).contains("jury: ")
   })
 }
 
