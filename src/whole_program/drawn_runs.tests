@@ -1,6 +1,6 @@
 // Draws keys, restarts and outside edits, and compares the files and the screen with a model.
 import random
-import server/scenarios { read_file, write_file }
+import server/scenarios { HostProcess, read_file, write_file }
 import /src/jury_json
 import /src/main { on_a_machine }
 import /src/samples { jury_of }
@@ -36,9 +36,9 @@ fn write_small_audition() {
   write_file("jury.json", jury_json.encode(jury))
 }
 
-// Returns what someone else might leave in the file. `history` has each ranking that the jury has
-// had.
-fn meddled(contents: Text?, history: [Text], edit rng: random.Rng) -> Text? {
+// Returns what someone else might leave in the ranking's file. `history` has each ranking that the
+// jury has had.
+fn meddled_ranking(contents: Text?, history: [Text], edit rng: random.Rng) -> Text? {
   earlier = history[rng.below(history.size)]
   match rng.below(10) {
     0 => none
@@ -71,9 +71,9 @@ fn meddled_notice(history: [Text], edit rng: random.Rng) -> Text? {
   }
 }
 
-table Output | key: Str | asking: Str      | saved: Str {
-  ranking    | "s"      | ranking_question | ranking_saved
-  notice     | "p"      | notice_question  | notice_saved
+table Output | key: Str | file: Str            | asking: Str      | saved: Str {
+  ranking    | "s"      | "ranking.txt"        | ranking_question | ranking_saved
+  notice     | "p"      | "ranking-notice.txt" | notice_question  | notice_saved
 }
 
 fn Output.could_be(self, text: Str) -> Bool {
@@ -122,47 +122,35 @@ fn ExpectedFile.press(edit self, key: Str, current: Text) -> Text {
   "The {@document.name} wasn't saved."
 }
 
-fn check_drawn_run(seed: u32) {
-  on_a_machine(() => {
-    write_file("jury.json", jury_json.encode(jury_of("B A C, C A B", 3)))
-    var rng = random.new(seed), history: List<Text> = [report_of_saved_jury()]
-    var program = start(), expected = ExpectedFile { document: :ranking, at_opening: history[0] }
-    for _ in 0..40 {
-      match rng.below(16) {
-        0 => {
-          program.type_text("\x03")
-          expect program.wait_for_exit(5s) == 130
-          program = start()
-          expected = ExpectedFile {
-            document: :ranking,
-            contents: expected.contents,
-            at_opening: report_of_saved_jury(),
-          }
-        }
-        1..=4 => {
-          expected.contents = meddled(expected.contents, history, edit rng)
-          leave_in("ranking.txt", expected.contents)
-        }
-        else => {
-          key = saving_keys[rng.below(saving_keys.size)]
-          message = expected.press(key, report_of_saved_jury())
-          shown = screen_after(program, key)
-          expect read_file("ranking.txt") == expected.contents
-          expect shown.contains(message)
-            and shown.contains(ranking_question) == (message == ranking_question)
-          history.push_unique(report_of_saved_jury())
-        }
-      }
-    }
-
-    expect read_file("ranking.txt") == expected.contents
-  })
+fn Output.write_jury(self) {
+  match self {
+    :ranking => write_file("jury.json", jury_json.encode(jury_of("B A C, C A B", 3)))
+    :notice => write_small_audition()
+  }
 }
 
-fn check_drawn_notices(seed: u32) {
-  write_small_audition()
-  var rng = random.new(seed), program = start_at_offers(), current = copied_out(screen(program))
-  var expected = ExpectedFile { document: :notice, at_opening: current }, history = List<Text>()
+fn Output.start(self) -> HostProcess {
+  if self is :notice { start_at_offers() } else { start() }
+}
+
+fn Output.drawn_key(self, is_asking: Bool, edit rng: random.Rng) -> Text {
+  match self {
+    :ranking => saving_keys[rng.below(saving_keys.size)]
+    :notice => if is_asking { answer_keys[rng.below(answer_keys.size)] } else { "p" }
+  }
+}
+
+fn check_drawn_run(document: Output, seed: u32) {
+  document.write_jury()
+  var rng = random.new(seed), program = document.start(), history = List<Text>()
+
+  // This is what would be saved now, if anything would.
+  var current: Text? = match document {
+    :ranking => report_of_saved_jury()
+    :notice => copied_out(screen(program))
+  }
+
+  var expected = ExpectedFile { document, at_opening: current }
   for _ in 0..40 {
     history.push_unique(current else two_offers)
     is_asking = expected.asked_about is not none
@@ -170,48 +158,51 @@ fn check_drawn_notices(seed: u32) {
       0 => {
         program.type_text("\x03")
         expect program.wait_for_exit(5s) == 130
-        program = start_at_offers()
-        expected = ExpectedFile {
-          document: :notice,
-          contents: expected.contents,
-          at_opening: current,
-        }
+        program = document.start()
+        expected = ExpectedFile { document, contents: expected.contents, at_opening: current }
       }
       1..=4 => {
-        expected.contents = meddled_notice(history, edit rng)
-        leave_in("ranking-notice.txt", expected.contents)
+        expected.contents = match document {
+          :ranking => meddled_ranking(expected.contents, history, edit rng)
+          :notice => meddled_notice(history, edit rng)
+        }
+
+        leave_in(document.file, expected.contents)
       }
-      5..=9 if not is_asking => {
+      // The keys that change the ranking are among its `saving_keys`.
+      5..=9 if document is :notice and not is_asking => {
         current = copied_out(screen_after(program, offers_keys[rng.below(offers_keys.size)]))
       }
       else => {
-        key = if is_asking { answer_keys[rng.below(answer_keys.size)] } else { "p" }
+        key = document.drawn_key(is_asking, edit rng)
         message = if current is some(text) { expected.press(key, text) } else { "wasn't saved: " }
         shown = screen_after(program, key)
-        expect notice_on_disk() == expected.contents and shown.contains(message)
-        expect shown.contains(notice_question) == (message == notice_question)
+        expect shown.contains(message)
+        expect shown.contains(document.asking) == (message == document.asking)
+        if document is :ranking { current = report_of_saved_jury() }
       }
     }
 
-    expect notice_on_disk() == expected.contents and read_file("ranking.txt") is none
+    expect read_file(document.file) == expected.contents
+    expect Output.all.all(other => other == document or read_file(other.file) is none)
   }
 }
 
 test "whoever writes the ranking's file, s only replaces its own work or what got a yes" (seed: u32)
     with scenarios {
-  check_drawn_run(seed)
+  on_a_machine(() => check_drawn_run(:ranking, seed))
 }
 
 // A test that runs the whole program only draws a few seeds, and these reach the rarer cases.
 test "that goes for a hundred fixed runs too" with scenarios {
   set_time_limit(120s)
-  check_drawn_run(u32(each(0..100)))
+  on_a_machine(() => check_drawn_run(:ranking, u32(each(0..100))))
 }
 
 test "whoever writes the notice's file, p only replaces its own work or what got a yes"
     with scenarios {
   set_time_limit(120s)
-  on_a_machine(() => check_drawn_notices(u32(each(0..100))))
+  on_a_machine(() => check_drawn_run(:notice, u32(each(0..100))))
 }
 
 test "after any keys, p saves what the Offers screen shows, and nothing else saves it"
