@@ -1,17 +1,14 @@
 #!/usr/bin/env python3
 """Runs a jury far larger than any audition through the built program, $PROGRAM, on a
 pseudo-terminal, and checks the ranking, the offers and the notice against a count made here."""
-import fcntl
 import json
 import os
-import pty
 import random
 import re
-import struct
-import subprocess
 import sys
-import termios
 import time
+
+from driver import Program
 
 CANDIDATES = int(sys.argv[1]) if len(sys.argv) > 1 else 200
 JUDGES = 15
@@ -54,6 +51,12 @@ def ranked_pairs(lanes):
     return order
 
 
+def timed(program, keys, expected):
+    start = time.monotonic()
+    program.type_and_wait_for(keys, expected)
+    print(f"{keys!r}: {time.monotonic() - start:.2f} s")
+
+
 rng = random.Random(1)
 lanes = [random_lane(rng) for _ in range(JUDGES)]
 os.makedirs("results", exist_ok=True)
@@ -65,44 +68,24 @@ with open("jury.json", "w") as file:
     }
     json.dump(jury, file)
 
-keyboard, terminal = pty.openpty()
-fcntl.ioctl(terminal, termios.TIOCSWINSZ, struct.pack("4H", 40, 160, 0, 0))
-command = [os.environ["PROGRAM"], "jury.json", "results/ranking.txt"]
-program = subprocess.Popen(command, stdin=terminal, stdout=terminal)
-os.close(terminal)
-
-
-def press(keys, expected):
-    start, drawn = time.monotonic(), b""
-    os.write(keyboard, keys)
-    while expected not in drawn:
-        drawn += os.read(keyboard, 1 << 16)
-    print(f"{keys!r}: {time.monotonic() - start:.2f} s")
-
-
-press(b"", b"Combined")
-press(b"\x7fu", b"Undone")
-press(b"3\rjjj\r", b"beats")
-press(b"4", b"circle")
-press(b"6", b"reinstate")
-# Only what has changed is drawn, so Ctrl-L asks for the whole screen.
-press(b"o%d\r\x0c" % OFFERS, b"%d offers" % OFFERS)
-press(b"w999\r\x0c", b"list of 999")
-press(b"x1", b"(withdrawn)")
-# The second p has to recognize the first one's notice.
-for _ in range(2):
-    press(b"6", b"reinstate")
-    press(b"p", b"notice.txt.")
-    press(b"5", b"section")
-press(b"s", b"final")
-
-os.write(keyboard, b"q")
-try:
-    while os.read(keyboard, 1 << 16):
-        pass
-except OSError:
-    pass  # On Linux, this is how a read says that the program has closed the terminal.
-assert program.wait() == 0
+# There's no time limit, since the command line may ask for any number of candidates.
+with Program("jury.json", "results/ranking.txt", rows=40, columns=160, timeout=None) as program:
+    timed(program, b"", b"Combined")
+    timed(program, b"\x7fu", b"Undone")
+    timed(program, b"3\rjjj\r", b"beats")
+    timed(program, b"4", b"circle")
+    timed(program, b"6", b"reinstate")
+    # Only what has changed is drawn, so Ctrl-L asks for the whole screen.
+    timed(program, b"o%d\r\x0c" % OFFERS, b"%d offers" % OFFERS)
+    timed(program, b"w999\r\x0c", b"list of 999")
+    timed(program, b"x1", b"(withdrawn)")
+    # The second p has to recognize the first one's notice.
+    for _ in range(2):
+        timed(program, b"6", b"reinstate")
+        timed(program, b"p", b"notice.txt.")
+        timed(program, b"5", b"section")
+    timed(program, b"s", b"final")
+    assert program.quit() == 0
 
 with open("results/ranking.txt") as file:
     report = file.read()

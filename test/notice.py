@@ -3,10 +3,9 @@
 working folder, and that it leaves a pipe or a link alone. The simulated machine can't show either."""
 import json
 import os
-import pty
-import select
 import subprocess
-import termios
+
+from driver import Program
 
 JURY = {
     "candidates": ["Ada"],
@@ -15,31 +14,13 @@ JURY = {
 }
 
 
-def wait_for(keyboard, text):
-    drawn = b""
-    while text not in drawn:
-        assert select.select([keyboard], [], [], 20)[0], drawn
-        drawn += os.read(keyboard, 1 << 16)
-
-
 def press_p(ranking, expected):
     """Returns what the program wrote to its standard error."""
-    keyboard, terminal = pty.openpty()
-    termios.tcsetwinsize(terminal, (24, 80))
-    command = [os.environ["PROGRAM"], "jury.json", ranking]
-    program = subprocess.Popen(
-        command, stdin=terminal, stdout=terminal, stderr=subprocess.PIPE, cwd="work"
-    )
-    try:
-        wait_for(keyboard, b"Combined")
-        os.write(keyboard, b"6o1\rp")
-        wait_for(keyboard, expected)
-        os.write(keyboard, b"q")
-        wait_for(keyboard, b"\x1b[?1049l")  # The terminal is put back.
-        assert program.wait(timeout=20) == 0
-        return program.stderr.read()
-    finally:
-        program.kill()
+    with Program("jury.json", ranking, stderr=subprocess.PIPE, cwd="work") as program:
+        program.wait_for(b"Combined")
+        program.type_and_wait_for(b"6o1\rp", expected)
+        assert program.quit() == 0
+        return program.process.stderr.read()
 
 
 os.mkdir("work")

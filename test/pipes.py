@@ -3,35 +3,18 @@
 q still ends it."""
 import json
 import os
-import pty
-import select
-import subprocess
-import termios
+
+from driver import Program
 
 JURY = {"candidates": ["Ada"], "is_order_fixed": True, "judges": [{"name": "Ito"}]}
 
 
-def wait_for(keyboard, text):
-    drawn = b""
-    while text not in drawn:
-        assert select.select([keyboard], [], [], 20)[0], drawn
-        drawn += os.read(keyboard, 1 << 16)
-
-
 def rank_and_quit(jury, ranking):
-    keyboard, terminal = pty.openpty()
-    termios.tcsetwinsize(terminal, (12, 60))
-    command = [os.environ["PROGRAM"], jury, ranking]
-    program = subprocess.Popen(command, stdin=terminal, stdout=terminal)
-    try:
+    with Program(jury, ranking, rows=12, columns=60) as program:
         if jury == "pipe":
             write_jury(jury)
-        wait_for(keyboard, b"Combined")
-        os.write(keyboard, b"\rsq")
-        wait_for(keyboard, b"\x1b[?1049l")  # The terminal is put back.
-        return program.wait(timeout=20)
-    finally:
-        program.kill()
+        program.wait_for(b"Combined")
+        return program.quit(b"\rsq")
 
 
 def write_jury(path):
