@@ -2,8 +2,8 @@
 // main are in whole_program/, with a file for each subject.
 import tasks
 import server/scenarios { becomes_true, main_host, power_loss, read_file, run_command, write_file }
-import ./whole_program/fixtures { saved_names }
-import ./whole_program/machine { arguments, quit, screen, start, type_and_wait_for }
+import ./whole_program/fixtures { saved_names, write_sample_with_offers }
+import ./whole_program/machine { arguments, quit, screen, screen_after, start, type_and_wait_for }
 
 // This is here because only main's own tests can name it.
 pub fn on_a_machine(scene: fn()) { scenarios.run(main, autostart: false, scene) }
@@ -131,5 +131,22 @@ test "it says so if there's no terminal" with scenarios {
   on_a_machine(() => {
     outcome = run_command(arguments)
     expect outcome.exit_code == 1 and outcome.stderr.contains("can't use the terminal")
+  })
+}
+
+test "what was typed in a dialog that's closed reaches neither the next one nor the file"
+    with scenarios {
+  on_a_machine(() => {
+    write_sample_with_offers()
+    before = read_file("jury.json")
+    program = start()
+    no_number = "│ Type it and Enter, or Esc to cancel"
+    expect screen_after(program, "1aZo").contains("│ Zo ")
+    expect screen_after(program, "\x1b6o").contains(no_number)
+    expect screen_after(program, "12").contains("│ 12 ")
+    expect screen_after(program, "\x1bw").contains(no_number)
+    expect screen_after(program, "\x1b1a").contains("│ Type a name and Enter, or Esc to close")
+    program.type_text("\x1b")
+    expect quit(program) == 0 and read_file("jury.json") == before
   })
 }

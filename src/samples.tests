@@ -1,6 +1,9 @@
 // Lanes and juries for tests, written with a letter for each candidate.
 import ./jury { Jury }
+import ./jury_json
 import ./lane { Lane }
+
+pub const sample_jury: [u8] = embed "../examples/piano.json"
 
 // "AB C" ties A with B, and puts C below them. The judge abstains on any letters after a slash.
 pub fn lane_of(picture: Str) -> Lane {
@@ -52,4 +55,12 @@ pub fn jury_with(lanes: [Lane], candidate_count: Size) -> Jury {
 
 pub fn jury_of(pictures: Str, candidate_count: Size) -> Jury {
   jury_with(lanes_of(pictures), candidate_count)
+}
+
+// Returns the sample, with 2 offers and a waiting list of 2.
+pub fn sample_with_offers() -> Jury {
+  var jury = jury_json.decode(sample_jury)
+  jury.set_offers(2)
+  jury.set_waiting_list(2)
+  jury
 }

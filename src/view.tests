@@ -4,7 +4,7 @@ import ./jury { Jury }
 import ./jury_json
 import ./ranking { rank }
 import ./report
-import ./samples { jury_of }
+import ./samples { jury_of, sample_with_offers }
 import ./screens/chair { Chair }
 
 const any_keys: List<Text> = [
@@ -178,4 +178,19 @@ test "undo goes back a change at a time, and says why it stops" {
       expect after == history.pop() and screen.contains("Undone.")
     }
   }
+}
+
+fn last_two_lines(screen: Str) -> List<Text> {
+  screen.lines().last_items(2).map(line => copy line.replace("\u{a0}", " ").trim())
+}
+
+test "a message takes the place of the last line of hints, but goes below it on the Offers screen" {
+  var chair = Chair.new(sample_with_offers())
+  key = each("1", "2", "3", "4", "5", "6")
+  before = last_two_lines(chair.press(key))
+  expect before[1] == "↑↓←→ cursor  u undo  s save the ranking  q quit"
+
+  kept = if key == "6" { before[1] } else { before[0] }
+  expect last_two_lines(chair.press("u")) == [kept, "There's nothing to undo."]
+  expect last_two_lines(chair.press("z")) == before
 }

@@ -4,9 +4,8 @@ import extra/tui { Frame }
 import /src/app { App }
 import /src/jury { Jury }
 import /src/jury_json
+import /src/samples { sample_jury }
 import /src/view
-
-const sample_jury: [u8] = embed "../../examples/piano.json"
 
 pub data Chair { app: App, session: ui.Session }
 

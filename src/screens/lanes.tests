@@ -1,6 +1,7 @@
 import /src/jury { Jury }
 import /src/samples { jury_of, picture_of }
 import ./chair { Chair }
+import ./reading { last_panel }
 
 fn lanes_after(pictures: Str, keys: Str) -> Text {
   var chair = Chair.new(jury_of(pictures, 4))
@@ -81,4 +82,24 @@ test "a judge only ranks their own student after Del" {
   _ = chair.press("\x1b[3~\r")
   expect chair.app.jury().lanes[4].groups().last() == [2]
   expect chair.ranked_names()[..3] == ["Emil Novak", "Noor Haddad", "Yuna Park"]
+}
+
+test "a lane is entered at its top until it's started, and not when it's only empty again" {
+  var chair = Chair.new(jury_of("A B C,", 3))
+  for (keys, expected) in [("jjl\r", "A"), ("k\x1b[3~", ""), ("hjjl\r", "C")] {
+    _ = chair.press(keys)
+    expect picture_of(chair.app.jury().lanes[1]) == expected
+  }
+}
+
+test "the page keys go ten rows, and Shift with an arrow moves a candidate" {
+  var jury = Jury.new()
+  for number in 1..=25 { jury.add_candidate("P{number}") }
+  jury.add_judge("Ito")
+  jury.fix_order()
+  for candidate in 0..25 { jury.arrange(0, candidate, :to_bottom) }
+
+  var chair = Chair.new(jury)
+  _ = chair.press("\x1b[6~\x1b[6~\x1b[5~\x1b[1;2B")
+  expect last_panel(chair.press("3 k ")).starts_with("P12 (11th) is above P11 (12th).")
 }

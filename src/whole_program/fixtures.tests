@@ -4,10 +4,9 @@ import /src/jury { Jury }
 import /src/jury_json
 import /src/ranking { rank }
 import /src/report
+import /src/samples { sample_jury, sample_with_offers }
 import ./machine { screen_after, start }
 import ./messages { ranking_saved }
-
-pub const sample_jury: [u8] = embed "../../examples/piano.json"
 
 // Enters two candidates and one judge, who is yet to place them.
 pub const setup_keys = "aAda\rBen\r\x1blaIto\r\x1bfy"
@@ -64,12 +63,13 @@ pub fn start_with_sample_saved() -> HostProcess {
   program
 }
 
-// The jury's file already has 2 offers and a waiting list of 2, and the Offers screen is open.
+pub fn write_sample_with_offers() {
+  write_file("jury.json", jury_json.encode(sample_with_offers()))
+}
+
+// Opens that jury at the Offers screen.
 pub fn start_with_offers() -> HostProcess {
-  var jury = jury_json.decode(sample_jury)
-  jury.set_offers(2)
-  jury.set_waiting_list(2)
-  write_file("jury.json", jury_json.encode(jury))
+  write_sample_with_offers()
   start_at_offers()
 }
 

@@ -3,6 +3,7 @@ import server/scenarios { main_host, write_file }
 import /src/main { on_a_machine }
 import ./fixtures {
   notice_on_disk, sample_notice, setup_keys, start_with_offers, start_with_sample_saved, to_row,
+  write_sample_with_offers,
 }
 import ./machine { quit, said, screen_after, start, type_and_wait_for }
 import ./messages { notice_warning, ranking_saved, ranking_warning }
@@ -81,5 +82,18 @@ test "there's no warning of a notice that's missing or up to date, or of another
 
     program = start_with_offers()
     expect quit(program) == 0 and not said(program).contains("jury: ")
+  })
+}
+
+test "the ranking's warning comes first, and each gives the keys that save it" with scenarios {
+  on_a_machine(() => {
+    write_sample_with_offers()
+    program = start()
+    program.type_text("s6po3\r")
+    expect quit(program) == 0 and program.stderr() == """
+      jury: ranking.txt doesn't match the jury. To save it again, run this and press s.
+      jury: ranking-notice.txt doesn't match the jury. To save it again, run this and press 6 and p.
+
+      """
   })
 }

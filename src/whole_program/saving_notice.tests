@@ -3,12 +3,12 @@ import tasks
 import server/scenarios { main_host, read_file, remove_file, start_command, write_file }
 import /src/jury_json
 import /src/main { on_a_machine }
-import /src/samples { jury_of }
+import /src/samples { jury_of, sample_jury }
 import /src/screens/reading { last_panel }
 import ./copied_notice { copied_out }
 import ./fixtures {
-  note, notice_on_disk, ranking_on_disk, sample_jury, sample_notice, start_at_offers,
-  start_with_offers, start_with_sample, to_row, two_offers,
+  note, notice_on_disk, ranking_on_disk, sample_notice, start_at_offers, start_with_offers,
+  start_with_sample, to_row, two_offers,
 }
 import ./machine { quit, screen, screen_after, start }
 import ./messages { notice_question, notice_refused, notice_saved, ranking_saved }

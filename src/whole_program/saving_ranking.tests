@@ -5,10 +5,9 @@ import /src/jury { Jury }
 import /src/jury_json
 import /src/main { on_a_machine }
 import /src/phrases { may_depend }
-import /src/samples { jury_of }
+import /src/samples { jury_of, sample_jury }
 import ./fixtures {
-  add_note, note, ranking_on_disk, report_of, sample_jury, saved_names, setup_keys,
-  start_with_sample_saved,
+  add_note, note, ranking_on_disk, report_of, saved_names, setup_keys, start_with_sample_saved,
 }
 import ./machine { quit, said, screen, screen_after, start, type_and_wait_for }
 import ./messages { ranking_question, ranking_saved }
