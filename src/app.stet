@@ -1,7 +1,7 @@
 // The state of the interface, and what the chair can do to it. This module knows nothing about the
 // terminal.
-import ./announcement { Announcement }
 import ./jury { Jury, Refusal }
+import ./offers_wording { OffersWording }
 import ./report
 import ./worksheet { Worksheet }
 
@@ -32,7 +32,7 @@ pub type App {
   // The report is too slow to write for every frame. This is empty unless its screen is open.
   pub readonly report_lines: Frozen<List<ReportLine>> = Frozen.of([]),
   // The same goes for the offers.
-  pub readonly announcement: Frozen<Announcement> = Frozen.of(Announcement {}),
+  pub readonly offers_wording: Frozen<OffersWording> = Frozen.of(OffersWording {}),
   // The cursor is on one candidate and one judge. Each is 0 while there are none.
   pub candidate: Size = 0,
   pub judge: Size = 0,
@@ -46,14 +46,14 @@ pub type App {
   pub typed_name: Text = "",
   pub asking_for: Number? = none,
   pub typed_number: Text = "",
-  // What the last key led to, if that needs saying.
-  pub notice: Text = "",
+  // What the last key led to, if that needs saying. It goes at the foot of the screen.
+  pub message: Text = "",
   // Why the work isn't on the disk. This stays on the screen until a save succeeds.
   pub save_problem: Text? = none,
 }
   // The report and the offers on show are never out of date.
   claim @report_lines == Frozen.of(lines_to_show(@screen, @sheet))
-  claim @announcement == Frozen.of(offers_to_show(@screen, @sheet))
+  claim @offers_wording == Frozen.of(offers_to_show(@screen, @sheet))
 
 pub fn App.new(take jury: Jury) -> App {
   screen: Screen = if jury.is_order_fixed { :lanes } else { :roster }
@@ -62,21 +62,21 @@ pub fn App.new(take jury: Jury) -> App {
 
 pub fn App.jury(self) -> read Jury { @sheet.jury.value }
 
-// Returns false if the change is refused, and the notice then says why.
+// Returns false if the change is refused, and the message then says why.
 pub fn App.change(edit self, action: fn(edit Jury) fails Refusal) -> Bool {
   @sheet.change(action) catch refusal {
-    @notice = refusal.message
+    @message = refusal.message
     return false
   }
 
   @report_lines = Frozen.of(lines_to_show(@screen, @sheet))
-  @announcement = Frozen.of(offers_to_show(@screen, @sheet))
+  @offers_wording = Frozen.of(offers_to_show(@screen, @sheet))
   @keep_cursor_in_range()
   true
 }
 
 pub fn App.undo(edit self) {
-  @notice = if @sheet.undo() {
+  @message = if @sheet.undo() {
     "Undone."
   } else if @sheet.is_undo_cut_short {
     "Undo can't go back past the adding of a late candidate who has been ranked."
@@ -85,14 +85,14 @@ pub fn App.undo(edit self) {
   }
 
   @report_lines = Frozen.of(lines_to_show(@screen, @sheet))
-  @announcement = Frozen.of(offers_to_show(@screen, @sheet))
+  @offers_wording = Frozen.of(offers_to_show(@screen, @sheet))
   @keep_cursor_in_range()
 }
 
 pub fn App.open(edit self, screen: Screen) {
   @screen = screen
   @report_lines = Frozen.of(lines_to_show(@screen, @sheet))
-  @announcement = Frozen.of(offers_to_show(@screen, @sheet))
+  @offers_wording = Frozen.of(offers_to_show(@screen, @sheet))
 }
 
 fn lines_to_show(screen: Screen, sheet: Worksheet) -> List<ReportLine> {
@@ -108,11 +108,11 @@ fn lines_to_show(screen: Screen, sheet: Worksheet) -> List<ReportLine> {
   lines
 }
 
-fn offers_to_show(screen: Screen, sheet: Worksheet) -> Announcement {
+fn offers_to_show(screen: Screen, sheet: Worksheet) -> OffersWording {
   if screen is :offers {
-    Announcement.new(sheet.jury.value, sheet.ranking)
+    OffersWording.new(sheet.jury.value, sheet.ranking)
   } else {
-    Announcement {}
+    OffersWording {}
   }
 }
 

@@ -70,7 +70,7 @@ fn State.save_ranking(edit self, file: cli.File, approved: Contents? = none) {
   claim NoticeFile.save never called
 
   if @app.sheet.ranking.places.is_empty() {
-    @app.notice = "There's no ranking to save yet."
+    @app.message = "There's no ranking to save yet."
     return
   }
 
@@ -84,12 +84,12 @@ fn State.save_ranking(edit self, file: cli.File, approved: Contents? = none) {
       }
     }
 
-    @app.notice = "The ranking wasn't saved: {reason}"
+    @app.message = "The ranking wasn't saved: {reason}"
     return
   }
 
   kind = if @app.jury().unfinished_judges().is_empty() { "final" } else { "provisional" }
-  @app.notice = "The {kind} ranking is saved in {file.text()}."
+  @app.message = "The {kind} ranking is saved in {file.text()}."
 }
 
 fn State.save_notice(edit self, ranking: cli.File, approved: Contents? = none) {
@@ -102,12 +102,12 @@ fn State.save_notice(edit self, ranking: cli.File, approved: Contents? = none) {
 
   not_saved = "The notice wasn't saved"
   results = Notice.new(@app.jury(), @app.sheet.ranking) catch refusal {
-    @app.notice = "{not_saved}: {refusal.message}"
+    @app.message = "{not_saved}: {refusal.message}"
     return
   }
 
   path = notice_file.beside(ranking.setting()) else {
-    @app.notice = "{not_saved}: {ranking.text()} isn't the name of a file."
+    @app.message = "{not_saved}: {ranking.text()} isn't the name of a file."
     return
   }
 
@@ -124,11 +124,11 @@ fn State.save_notice(edit self, ranking: cli.File, approved: Contents? = none) {
       }
     }
 
-    @app.notice = "{not_saved}: {reason}"
+    @app.message = "{not_saved}: {reason}"
     return
   }
 
-  @app.notice = "The notice is saved in {name}."
+  @app.message = "The notice is saved in {name}."
 }
 
 fn State.show_question(edit self, ranking: cli.File) {
@@ -136,7 +136,7 @@ fn State.show_question(edit self, ranking: cli.File) {
   is_yes = view.ask_to_replace(asked.document.name, asked.file_name) else return
   @question = none
   match asked.document {
-    _ if not is_yes => @app.notice = "The {asked.document.name} wasn't saved."
+    _ if not is_yes => @app.message = "The {asked.document.name} wasn't saved."
     :ranking => @save_ranking(ranking, asked.contents)
     :notice => @save_notice(ranking, asked.contents)
   }

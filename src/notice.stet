@@ -1,7 +1,7 @@
 // The short notice of the results, for posting.
-import ./announcement { Announcement, Group }
 import ./jury { Jury }
 import ./offers { contenders_in }
+import ./offers_wording { Group, OffersWording }
 import ./ranking { Ranking }
 
 // The text is written from these names alone, so it has nothing else to give away.
@@ -52,7 +52,7 @@ spec fn has_names(group: Group, jury: Jury, names: [Text]) -> Bool {
 // The Offers screen begins with the notice's groups, and its others are for those who get nothing.
 pub proof fn agrees_with_offers_screen(jury: Jury, ranking: Ranking) {
   claim if Notice.new(jury, ranking) returns posted {
-    if Announcement.new(jury, ranking) returns shown { groups_agree(shown.groups, jury, posted) }
+    if OffersWording.new(jury, ranking) returns shown { groups_agree(shown.groups, jury, posted) }
   }
 }
 

@@ -1,9 +1,9 @@
 // The ranking with all of its reasoning, in enough detail to check it by hand.
-import ./announcement { Announcement }
 import ./decisions { Decision, Verdict }
 import ./explanation
 import ./grounds { Wins }
 import ./jury { Jury }
+import ./offers_wording { OffersWording }
 import ./ranking { Ranking }
 import ./tally
 import ./tie_rule { Use }
@@ -44,7 +44,7 @@ fn has_offers_section(jury: Jury) -> Bool {
 fn lines_on(topic: Topic, jury: Jury, ranking: Ranking) -> List<Text> {
   match topic {
     :order => order_lines(jury, ranking) + [""] + summary(jury, ranking)
-    :offers => offer_lines(Announcement.new(jury, ranking))
+    :offers => offer_lines(OffersWording.new(jury, ranking))
     :circles => circle_lines(jury, ranking)
     :tie_rule => tie_rule_lines(jury, ranking)
     :neighbors => neighbor_lines(jury, ranking)
@@ -127,7 +127,7 @@ pub fn summary(jury: Jury, ranking: Ranking) -> List<Text> {
   lines
 }
 
-fn offer_lines(offers: Announcement) -> List<Text> {
+fn offer_lines(offers: OffersWording) -> List<Text> {
   var lines = copy offers.lines
   for group in offers.groups {
     lines += ["", group.title]

@@ -12,9 +12,9 @@ import ./screens/roster
 import ./screens/widgets
 
 pub fn show(edit app: App) {
-  // A notice lasts until the next key.
+  // A message lasts until the next key.
   ui.intercept_keys(_ => {
-    app.notice.clear()
+    app.message.clear()
     false
   })
 
@@ -39,11 +39,11 @@ pub fn show(edit app: App) {
   if ui.is_pressed(:char('u')) { app.undo() }
   if ui.is_pressed(:char('q')) { ui.quit() }
 
-  if app.notice.is_empty() or app.screen is :offers {
+  if app.message.is_empty() or app.screen is :offers {
     widgets.key_hints([("↑↓←→", "cursor"), ("u", "undo"), ("s", "save the ranking"), ("q", "quit")])
   }
 
-  if not app.notice.is_empty() { ui.text(app.notice, style: widgets.warning) }
+  if not app.message.is_empty() { ui.text(app.message, style: widgets.warning) }
 
   roster.show_dialog(edit app)
   offers.show_dialog(edit app)

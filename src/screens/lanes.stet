@@ -141,7 +141,7 @@ fn arrange(edit app: App, move: Move) {
   lane = app.jury().lanes[judge]
   if lane.refuses(candidate, move) {
     name = app.jury().name(candidate)
-    app.notice = "{lane.judge} abstains on {name}. To rank them, press Del first."
+    app.message = "{lane.judge} abstains on {name}. To rank them, press Del first."
     return
   }
 

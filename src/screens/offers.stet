@@ -10,7 +10,7 @@ pub fn show(edit app: App) {
   ui.with_size((_, height) => {
     // However many are borderline, their names mustn't push the groups off the screen.
     ui.scroll("summary", takes_focus: false, height: :at_most(height / 3), () => {
-      for line in app.announcement.lines { ui.text(line) }
+      for line in app.offers_wording.lines { ui.text(line) }
     })
 
     offers = app.jury().offers.with_noun("offer", "offers")
@@ -29,7 +29,7 @@ pub fn show(edit app: App) {
 
 fn rows(app: App) -> List<Row> {
   var rows = List<Row>()
-  for group in app.announcement.groups {
+  for group in app.offers_wording.groups {
     widgets.add_heading(edit rows, group.title, Style { bold: true })
     for entry in group.entries {
       number = entry.place.map(at => "{at + 1}") else ""
@@ -47,7 +47,7 @@ fn handle_keys(edit app: App) {
   if ui.is_pressed(:char('o')) { (app.asking_for, app.typed_number) = (:offers, "") }
   if ui.is_pressed(:char('w')) { (app.asking_for, app.typed_number) = (:waiting_list, "") }
 
-  shown = app.announcement.groups.flat_map(group => group.entries.map(entry => entry.candidate))
+  shown = app.offers_wording.groups.flat_map(group => group.entries.map(entry => entry.candidate))
   if widgets.arrow_step() is some(step) and not shown.is_empty() { app.step_through(shown, step) }
 
   // Until the order is fixed, the refusal is given even if there are no candidates yet.
@@ -75,7 +75,7 @@ pub fn show_dialog(edit app: App) {
 // After a refusal, the dialog stays open, and is emptied for another try.
 fn submit_number(edit app: App, asked: Number) {
   number = parse_quota(replace(edit app.typed_number, "")) else {
-    app.notice = "Type a whole number from 0 to 999."
+    app.message = "Type a whole number from 0 to 999."
     return
   }
 

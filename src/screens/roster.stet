@@ -111,7 +111,7 @@ fn request_removal(edit app: App, name: Str) {
 
   if app.role is :candidate and app.jury().is_order_fixed {
     verb = if app.jury().is_withdrawn(app.candidate) { "reinstate" } else { "withdraw" }
-    app.notice = "The order is fixed. To {verb} {name}, press x on the Offers screen (6)."
+    app.message = "The order is fixed. To {verb} {name}, press x on the Offers screen (6)."
   } else if app.role is :judge and not app.jury().lanes[app.judge].is_empty() {
     app.dialog = :confirm_removal
   } else {
@@ -129,7 +129,7 @@ fn remove(edit app: App, name: Str) {
     :judge => jury.remove_judge(judge)
   })
 
-  if is_removed { app.notice = "{name} is removed. Press u to undo that." }
+  if is_removed { app.message = "{name} is removed. Press u to undo that." }
 }
 
 pub fn show_dialog(edit app: App) {

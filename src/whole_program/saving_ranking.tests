@@ -208,7 +208,7 @@ test "the question takes every key on every screen, and leaves the screen as it 
     others = "\r qsuaxrdfpowYNJKhjkl=123456\t\x7f\x1b[A\x1b[B\x1b[6~\x1b[6~\x1b[200~y\x1b[201~"
     expect screen_after(program, others) == asking
 
-    // Any key clears the notice.
+    // Any key clears the message.
     _ = screen_after(program, each("n", "\x1b"))
     expect screen_after(program, "z") == before
     expect ranking_on_disk() == noted and read_file("jury.json") == jury

@@ -5,15 +5,15 @@ import ./ranking { Ranking }
 import ./wording
 
 // The lines say how far the offers can be relied on, and go ahead of the groups.
-pub data Announcement { lines: List<Text> = [], groups: List<Group> = [] }
+pub data OffersWording { lines: List<Text> = [], groups: List<Group> = [] }
 
 pub data Group { title: Text, entries: List<Entry> }
 
 // `place` is a position in the ranking's places, and `text` is the name with any note.
 pub data Entry { candidate: Size, place: Size?, text: Text }
 
-pub fn Announcement.new(jury: Jury, ranking: Ranking) -> Announcement {
-  Announcement { lines: summary(jury, ranking), groups: groups(jury, ranking) }
+pub fn OffersWording.new(jury: Jury, ranking: Ranking) -> OffersWording {
+  OffersWording { lines: summary(jury, ranking), groups: groups(jury, ranking) }
 }
 
 fn summary(jury: Jury, ranking: Ranking) -> List<Text> {
