@@ -1,5 +1,7 @@
 // The state of the interface, and what the chair can do to it. This module knows nothing about the
 // terminal.
+import ./document { Document }
+import ./document_file { Contents }
 import ./jury { Jury, Refusal }
 import ./offers_wording { OffersWording }
 import ./report
@@ -16,7 +18,17 @@ pub table Screen | key: Char | title: Str {
 
 pub type Role = candidate | judge
 
-pub type Dialog = add_name | rename | confirm_fixing | confirm_removal
+pub type Dialog =
+  | add_name
+  | rename
+  | confirm_fixing
+  | confirm_removal
+  | set_number(Number)
+  // Asks whether to replace the document's file, which held these contents.
+  | confirm_replacing(document: Document, file_name: Text, contents: Contents)
+
+// `approved` is what the chair has just agreed to replace, if they were asked.
+pub data SaveRequest { document: Document, approved: Contents? = none }
 
 // The two numbers that the Offers screen asks for.
 pub table Number | title: Str {
@@ -42,10 +54,12 @@ pub type App {
   pub role: Role = :candidate,
   // The candidates whose positions are being explained, who are two at most.
   pub selected: List<Size> = [],
-  pub dialog: Dialog? = none,
-  pub typed_name: Text = "",
-  pub asking_for: Number? = none,
-  pub typed_number: Text = "",
+  pub readonly dialog: Dialog? = none,
+  // What's in the open dialog's field, if it has one.
+  pub typed: Text = "",
+  // The view touches no file, so that tests can run it with no disk. It leaves a request here
+  // instead, and main carries that out before the next key.
+  pub save_request: SaveRequest? = none,
   // What the last key led to, if that needs saying. It goes at the foot of the screen.
   pub message: Text = "",
   // Why the work isn't on the disk. This stays on the screen until a save succeeds.
@@ -94,6 +108,12 @@ pub fn App.open(edit self, screen: Screen) {
   @report_lines = Frozen.of(lines_to_show(@screen, @sheet))
   @offers_wording = Frozen.of(offers_to_show(@screen, @sheet))
 }
+
+pub fn App.open_dialog(edit self, take dialog: Dialog, typed: Str = "") {
+  (@dialog, @typed) = (dialog, typed)
+}
+
+pub fn App.close_dialog(edit self) { @dialog = none }
 
 fn lines_to_show(screen: Screen, sheet: Worksheet) -> List<ReportLine> {
   var lines = List<ReportLine>()

@@ -12,7 +12,7 @@ import ./document_file { DocumentFile }
 import ./jury { Jury }
 import ./jury_file { JuryFile }
 import ./jury_json
-import ./saver { Question, Saver }
+import ./saver { Saver }
 import ./screens/roster
 import ./view
 
@@ -39,7 +39,7 @@ const save_interval = 200ms
 // With `uses_alt`, a key that came just after Esc would be lost.
 const screen_options = ui.Options { uses_mouse: false, uses_alt: false }
 
-type State { app: App, file: JuryFile, saver: Saver, question: Question? = none }
+type State { app: App, file: JuryFile, saver: Saver }
 
 // After a failure, it isn't known what the file would hold after a power cut.
 fn State.needs_saving(self) -> Bool {
@@ -52,17 +52,6 @@ fn State.save(edit self) {
   @file.save(@app.sheet.jury) catch e { @app.save_problem = e.unquoted() }
 }
 
-fn State.show_question(edit self) {
-  asked = @question else return
-  is_yes = view.ask_to_replace(asked.document.name, asked.file_name) else return
-  @question = none
-  if is_yes {
-    @question = @saver.save(edit @app, asked.document, asked.contents)
-  } else {
-    @app.message = "The {asked.document.name} wasn't saved."
-  }
-}
-
 // Takes over the terminal, runs the view until it ends, and then puts the terminal back.
 fn run_on_screen(edit state: State) -> ui.Ending {
   // A key that started afresh would get round the claims that a fixed order is kept.
@@ -71,15 +60,10 @@ fn run_on_screen(edit state: State) -> ui.Ending {
   (ending, received) = terminal.full_screen(time_to_stop, screen => with ScreenIo = screen.io() {
     ui.run(edit state, screen_options, (edit draft, edit provider) => with ui.View = edit provider {
       view.show(edit draft.app)
-      if ui.is_pressed(:char('s')) {
-        draft.question = draft.saver.save(edit draft.app, :ranking, none)
+      if draft.app.save_request.take() is some(request) {
+        draft.saver.save(edit draft.app, request.document, request.approved)
       }
 
-      if draft.app.screen is :offers and ui.is_pressed(:char('p')) {
-        draft.question = draft.saver.save(edit draft.app, :notice, none)
-      }
-
-      draft.show_question()
       if draft.needs_saving() and ui.every("save", save_interval) { draft.save() }
     })
   })

@@ -9,9 +9,6 @@ import ./jury { Jury }
 import ./notice { Notice }
 import ./worksheet { Worksheet }
 
-// The chair is being asked whether to replace a file, which held these contents.
-pub data Question { document: Document, file_name: Text, contents: Contents }
-
 // The notice has no file if the ranking's path gives it no name.
 pub type Saver { ranking: DocumentFile, notice: DocumentFile? }
   claim @ranking.document is :ranking
@@ -25,8 +22,8 @@ pub fn Saver.new(ranking: cli.File, at_opening: Worksheet) -> Saver {
   }
 }
 
-// Returns a question if the chair has to be asked first.
-pub fn Saver.save(edit self, edit app: App, document: Document, approved: Contents?) -> Question? {
+// Leaves a message that says how it went, or opens a dialog if the chair has to be asked first.
+pub fn Saver.save(edit self, edit app: App, document: Document, approved: Contents?) {
   // Saving one document doesn't save the other, or anything else.
   claim never uses files except [DocumentFile.save]
   claim before DocumentFile.save(file, _, _) { file.document == document }
@@ -40,18 +37,18 @@ pub fn Saver.save(edit self, edit app: App, document: Document, approved: Conten
 
   if document is :ranking and app.sheet.ranking.places.is_empty() {
     app.message = "There's no ranking to save yet."
-    return none
+    return
   }
 
   not_saved = "The {document.name} wasn't saved"
   text = document.as_text(app.sheet) catch refusal {
     app.message = "{not_saved}: {refusal.message}"
-    return none
+    return
   }
 
   edit file = @file_for(document) else {
     app.message = "{not_saved}: {@ranking.name} isn't the name of a file."
-    return none
+    return
   }
 
   file.save(text, approved) catch e {
@@ -59,16 +56,15 @@ pub fn Saver.save(edit self, edit app: App, document: Document, approved: Conten
       io.Error(problem) => file.describe(problem)
       Refusal(:holds_something_else) => "{file.name} holds something else.{advice(document)}"
       Refusal(:holds_different_version(contents)) => {
-        return Question { document, file_name: file.name, contents }
+        return app.open_dialog(:confirm_replacing(document, file.name, contents))
       }
     }
 
     app.message = "{not_saved}: {reason}"
-    return none
+    return
   }
 
   app.message = "The {title(document, app.jury())} is saved in {file.name}."
-  none
 }
 
 fn Saver.file_for(self, document: Document) -> edit DocumentFile? {

@@ -2,7 +2,9 @@
 // inside a handler.
 import extra/term_ui as ui
 import extra/tui { Run, Style }
-import ./app { App, Screen }
+import ./app { App, SaveRequest, Screen }
+import ./document { Document }
+import ./document_file { Contents }
 import ./screens/lanes
 import ./screens/offers
 import ./screens/pairs
@@ -37,6 +39,7 @@ pub fn show(edit app: App) {
   }
 
   if ui.is_pressed(:char('u')) { app.undo() }
+  if ui.is_pressed(:char('s')) { app.save_request = SaveRequest { document: :ranking } }
   if ui.is_pressed(:char('q')) { ui.quit() }
 
   if app.message.is_empty() or app.screen is :offers {
@@ -45,21 +48,33 @@ pub fn show(edit app: App) {
 
   if not app.message.is_empty() { ui.text(app.message, style: widgets.warning) }
 
-  roster.show_dialog(edit app)
-  offers.show_dialog(edit app)
+  show_dialog(edit app)
 }
 
-// Draws the question over the screen. Returns none until the chair has said yes or no.
-pub fn ask_to_replace(document: Str, file_name: Str) -> Bool? {
-  var answer: Bool? = none
-  ui.dialog("replace", "Save the {document}", width: :fit, () => {
-    ui.text("{file_name} holds a different {document}, or has been edited. Replace it?")
-    if ui.is_pressed(:char('y')) { answer = true }
-    if ui.is_pressed(:char('n')) or ui.is_pressed(:escape) { answer = false }
-    widgets.key_hints([("y", "replace it"), ("n", "leave it")])
-  })
+fn show_dialog(edit app: App) {
+  match app.dialog else return {
+    :add_name => roster.name_dialog(edit app, "New {app.role.name}")
+    :rename => roster.name_dialog(edit app, "Rename the {app.role.name}")
+    :confirm_fixing => roster.fixing_dialog(edit app)
+    :confirm_removal => roster.removal_dialog(edit app)
+    :set_number(asked) => offers.number_dialog(edit app, asked)
+    :confirm_replacing(document, file_name, contents) => {
+      replacing_dialog(edit app, document, file_name, contents)
+    }
+  }
+}
 
-  answer
+fn replacing_dialog(edit app: App, document: Document, file_name: Str, contents: Contents) {
+  ui.dialog("replace", "Save the {document.name}", width: :fit, () => {
+    ui.text("{file_name} holds a different {document.name}, or has been edited. Replace it?")
+    is_yes = widgets.yes_or_no("replace it", "leave it") else return
+    app.close_dialog()
+    if is_yes {
+      app.save_request = SaveRequest { document, approved: contents }
+    } else {
+      app.message = "The {document.name} wasn't saved."
+    }
+  })
 }
 
 fn header(app: App) {

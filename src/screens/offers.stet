@@ -2,7 +2,7 @@
 import unicode
 import extra/term_ui as ui
 import extra/tui { Style }
-import /src/app { App, Number }
+import /src/app { App, Number, SaveRequest }
 import /src/jury { Quota }
 import ./widgets { Row }
 
@@ -44,8 +44,9 @@ fn rows(app: App) -> List<Row> {
 }
 
 fn handle_keys(edit app: App) {
-  if ui.is_pressed(:char('o')) { (app.asking_for, app.typed_number) = (:offers, "") }
-  if ui.is_pressed(:char('w')) { (app.asking_for, app.typed_number) = (:waiting_list, "") }
+  if ui.is_pressed(:char('o')) { app.open_dialog(:set_number(:offers)) }
+  if ui.is_pressed(:char('w')) { app.open_dialog(:set_number(:waiting_list)) }
+  if ui.is_pressed(:char('p')) { app.save_request = SaveRequest { document: :notice } }
 
   shown = app.offers_wording.groups.flat_map(group => group.entries.map(entry => entry.candidate))
   if widgets.arrow_step() is some(step) and not shown.is_empty() { app.step_through(shown, step) }
@@ -57,29 +58,24 @@ fn handle_keys(edit app: App) {
   }
 }
 
-pub fn show_dialog(edit app: App) {
-  asked = app.asking_for else return
+pub fn number_dialog(edit app: App, asked: Number) {
   ui.dialog("number", asked.title, () => {
-    if ui.text_input(
-      "number",
-      edit app.typed_number,
-      placeholder: "Type it and Enter, or Esc to cancel",
-    ) {
+    if ui.text_input("number", edit app.typed, placeholder: "Type it and Enter, or Esc to cancel") {
       submit_number(edit app, asked)
     }
 
-    if ui.is_pressed(:escape) { app.asking_for = none }
+    if ui.is_pressed(:escape) { app.close_dialog() }
   })
 }
 
 // After a refusal, the dialog stays open, and is emptied for another try.
 fn submit_number(edit app: App, asked: Number) {
-  number = parse_quota(replace(edit app.typed_number, "")) else {
+  number = parse_quota(replace(edit app.typed, "")) else {
     app.message = "Type a whole number from 0 to 999."
     return
   }
 
-  app.asking_for = none
+  app.close_dialog()
   _ = app.change(jury => match asked {
     :offers => jury.set_offers(number)
     :waiting_list => jury.set_waiting_list(number)

@@ -59,10 +59,10 @@ fn handle_keys(edit app: App) {
   }
 
   if widgets.vertical_step() is some(step) { move_cursor(edit app, step) }
-  if ui.is_pressed(:char('a')) { (app.dialog, app.typed_name) = (:add_name, "") }
+  if ui.is_pressed(:char('a')) { app.open_dialog(:add_name) }
 
   if name_at_cursor(app) is some(name) {
-    if ui.is_pressed(:char('r')) { (app.dialog, app.typed_name) = (:rename, name) }
+    if ui.is_pressed(:char('r')) { app.open_dialog(:rename, typed: name) }
     if ui.is_pressed(:char('x')) { request_removal(edit app, name) }
   }
 
@@ -78,7 +78,7 @@ fn handle_keys(edit app: App) {
     _ = app.change(jury => jury.draw_lots(edit rng))
   }
 
-  if ui.is_pressed(:char('f')) { app.dialog = :confirm_fixing }
+  if ui.is_pressed(:char('f')) { app.open_dialog(:confirm_fixing) }
 }
 
 fn name_at_cursor(app: App) -> Text? {
@@ -113,7 +113,7 @@ fn request_removal(edit app: App, name: Str) {
     verb = if app.jury().is_withdrawn(app.candidate) { "reinstate" } else { "withdraw" }
     app.message = "The order is fixed. To {verb} {name}, press x on the Offers screen (6)."
   } else if app.role is :judge and not app.jury().lanes[app.judge].is_empty() {
-    app.dialog = :confirm_removal
+    app.open_dialog(:confirm_removal)
   } else {
     remove(edit app, name)
   }
@@ -132,42 +132,33 @@ fn remove(edit app: App, name: Str) {
   if is_removed { app.message = "{name} is removed. Press u to undo that." }
 }
 
-pub fn show_dialog(edit app: App) {
-  match app.dialog else return {
-    :add_name => name_dialog(edit app, "New {app.role.name}")
-    :rename => name_dialog(edit app, "Rename the {app.role.name}")
-    :confirm_fixing => fixing_dialog(edit app)
-    :confirm_removal => removal_dialog(edit app)
-  }
-}
-
-fn name_dialog(edit app: App, title: Str) {
+pub fn name_dialog(edit app: App, title: Str) {
   ui.dialog("name", title, () => {
     if ui.text_input(
       "name",
-      edit app.typed_name,
+      edit app.typed,
       placeholder: "Type a name and Enter, or Esc to close",
     ) {
       submit_name(edit app)
     }
 
-    if ui.is_pressed(:escape) { app.dialog = none }
+    if ui.is_pressed(:escape) { app.close_dialog() }
   })
 }
 
 // When adding, the dialog stays open for the next name.
 fn submit_name(edit app: App) {
   // If an Enter too many closed the dialog, the next name would be taken for commands.
-  if app.typed_name.is_empty() { return }
+  if app.typed.is_empty() { return }
 
-  (typed, role, candidate, judge) = (app.typed_name, app.role, app.candidate, app.judge)
+  (typed, role, candidate, judge) = (app.typed, app.role, app.candidate, app.judge)
   if app.dialog == :rename {
     is_renamed = app.change(jury => match role {
       :candidate => jury.rename_candidate(candidate, typed)
       :judge => jury.rename_judge(judge, typed)
     })
 
-    if is_renamed { app.dialog = none }
+    if is_renamed { app.close_dialog() }
   } else {
     is_added = app.change(jury => match role {
       :candidate => jury.add_candidate(typed)
@@ -175,7 +166,7 @@ fn submit_name(edit app: App) {
     })
 
     if not is_added { return }
-    app.typed_name.clear()
+    app.typed.clear()
     match role {
       :candidate => app.candidate = app.jury().candidates.size - 1
       :judge => app.judge = app.jury().lanes.size - 1
@@ -183,39 +174,33 @@ fn submit_name(edit app: App) {
   }
 }
 
-fn fixing_dialog(edit app: App) {
+pub fn fixing_dialog(edit app: App) {
   ui.dialog("fix", "Fix the tie-break order?", () => {
     ui.text(
       "This can't be undone. Candidates can't be moved or removed afterward, and any who are "
         + "added go to the end."
     )
-    if ui.is_pressed(:char('y')) {
-      _ = app.change(jury => jury.fix_order())
-      app.dialog = none
-      if not app.jury().lanes.is_empty() {
-        (app.judge, app.candidate) = (0, 0)
-        app.open(:lanes)
-      }
-    }
+    is_yes = widgets.yes_or_no("fix it", "not yet") else return
+    app.close_dialog()
+    if not is_yes { return }
 
-    if ui.is_pressed(:char('n')) or ui.is_pressed(:escape) { app.dialog = none }
-    widgets.key_hints([("y", "fix it"), ("n", "not yet")])
+    _ = app.change(jury => jury.fix_order())
+    if not app.jury().lanes.is_empty() {
+      (app.judge, app.candidate) = (0, 0)
+      app.open(:lanes)
+    }
   })
 }
 
-fn removal_dialog(edit app: App) {
+pub fn removal_dialog(edit app: App) {
   claim before remove(_, _) { ui.is_pressed(key: :char('y')) returned true }
 
   name = app.jury().lanes[app.judge].judge
   ui.dialog("remove", "Remove the judge", width: :fit, () => {
     ui.text("Remove {name} and their lane?")
     ui.text("Undo may not be able to bring the lane back.")
-    if ui.is_pressed(:char('y')) {
-      remove(edit app, name)
-      app.dialog = none
-    }
-
-    if ui.is_pressed(:char('n')) or ui.is_pressed(:escape) { app.dialog = none }
-    widgets.key_hints([("y", "remove them"), ("n", "keep them")])
+    is_yes = widgets.yes_or_no("remove them", "keep them") else return
+    app.close_dialog()
+    if is_yes { remove(edit app, name) }
   })
 }

@@ -15,7 +15,7 @@ test "a name that's refused is explained until the next key" {
   var chair = Chair.new(Jury.new())
   expect chair.press("aAda\rada\r").contains("already on the list")
   expect not chair.press("m").contains("already on the list")
-  expect chair.app.typed_name == "adam"
+  expect chair.app.typed == "adam"
 }
 
 test "names can be moved, corrected and removed, and that can be undone" {

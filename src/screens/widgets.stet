@@ -75,6 +75,15 @@ pub fn key_hints(hints: [(Str, Str)]) {
   ui.styled_text(runs)
 }
 
+// Ends a dialog that asks a question. Returns none until the chair has said yes or no.
+pub fn yes_or_no(yes_hint: Str, no_hint: Str) -> Bool? {
+  claim if result == true { ui.is_pressed(key: :char('y')) returned true }
+
+  key_hints([("y", yes_hint), ("n", no_hint)])
+  if ui.is_pressed(:char('y')) { return true }
+  if ui.is_pressed(:char('n')) or ui.is_pressed(:escape) { false } else { none }
+}
+
 // These return how far an arrow, or its vi key, asks the cursor to go.
 pub fn arrow_step() -> Int? {
   if ui.is_pressed(:up) or ui.is_pressed(:char('k')) { return -1 }
