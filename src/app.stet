@@ -38,13 +38,13 @@ pub table Number | title: Str {
 
 pub data ReportLine { text: Text, is_title: Bool = false }
 
+// The text that's too slow to write for every frame. Each part is empty unless its screen is open.
+pub data ScreenText { report: List<ReportLine> = [], offers: OffersWording = OffersWording {} }
+
 pub type App {
   pub readonly sheet: Worksheet,
   pub readonly screen: Screen,
-  // The report is too slow to write for every frame. This is empty unless its screen is open.
-  pub readonly report_lines: Frozen<List<ReportLine>> = Frozen.of([]),
-  // The same goes for the offers.
-  pub readonly offers_wording: Frozen<OffersWording> = Frozen.of(OffersWording {}),
+  pub readonly screen_text: Frozen<ScreenText> = Frozen.of(ScreenText {}),
   // The cursor is on one candidate and one judge. Each is 0 while there are none.
   pub candidate: Size = 0,
   pub judge: Size = 0,
@@ -66,8 +66,7 @@ pub type App {
   pub save_problem: Text? = none,
 }
   // The report and the offers on show are never out of date.
-  claim @report_lines == Frozen.of(lines_to_show(@screen, @sheet))
-  claim @offers_wording == Frozen.of(offers_to_show(@screen, @sheet))
+  claim @screen_text == text_for(@screen, @sheet)
 
 pub fn App.new(take jury: Jury) -> App {
   screen: Screen = if jury.is_order_fixed { :lanes } else { :roster }
@@ -83,8 +82,7 @@ pub fn App.change(edit self, action: fn(edit Jury) fails Refusal) -> Bool {
     return false
   }
 
-  @report_lines = Frozen.of(lines_to_show(@screen, @sheet))
-  @offers_wording = Frozen.of(offers_to_show(@screen, @sheet))
+  @screen_text = text_for(@screen, @sheet)
   @keep_cursor_in_range()
   true
 }
@@ -98,15 +96,13 @@ pub fn App.undo(edit self) {
     "There's nothing to undo."
   }
 
-  @report_lines = Frozen.of(lines_to_show(@screen, @sheet))
-  @offers_wording = Frozen.of(offers_to_show(@screen, @sheet))
+  @screen_text = text_for(@screen, @sheet)
   @keep_cursor_in_range()
 }
 
 pub fn App.open(edit self, screen: Screen) {
   @screen = screen
-  @report_lines = Frozen.of(lines_to_show(@screen, @sheet))
-  @offers_wording = Frozen.of(offers_to_show(@screen, @sheet))
+  @screen_text = text_for(@screen, @sheet)
 }
 
 pub fn App.open_dialog(edit self, take dialog: Dialog, typed: Str = "") {
@@ -115,10 +111,16 @@ pub fn App.open_dialog(edit self, take dialog: Dialog, typed: Str = "") {
 
 pub fn App.close_dialog(edit self) { @dialog = none }
 
-fn lines_to_show(screen: Screen, sheet: Worksheet) -> List<ReportLine> {
-  var lines = List<ReportLine>()
-  if screen is not :reasoning { return lines }
+fn text_for(screen: Screen, sheet: Worksheet) -> Frozen<ScreenText> {
+  Frozen.of(match screen {
+    :reasoning => ScreenText { report: report_lines(sheet) }
+    :offers => ScreenText { offers: OffersWording.new(sheet.jury.value, sheet.ranking) }
+    :roster | :lanes | :places | :pairs => ScreenText {}
+  })
+}
 
+fn report_lines(sheet: Worksheet) -> List<ReportLine> {
+  var lines = List<ReportLine>()
   for section in report.sections(sheet.jury.value, sheet.ranking) {
     if not lines.is_empty() { lines.push(ReportLine { text: "" }) }
     lines.push(ReportLine { text: section.title, is_title: true })
@@ -126,14 +128,6 @@ fn lines_to_show(screen: Screen, sheet: Worksheet) -> List<ReportLine> {
   }
 
   lines
-}
-
-fn offers_to_show(screen: Screen, sheet: Worksheet) -> OffersWording {
-  if screen is :offers {
-    OffersWording.new(sheet.jury.value, sheet.ranking)
-  } else {
-    OffersWording {}
-  }
 }
 
 // Moves the cursor through all of the candidates, in the order that a screen shows them.

@@ -223,7 +223,8 @@ pub fn Jury.arrange(edit self, judge: Size, candidate: Size, move: Move) {
   claim every other in 0..@lanes.size { other == judge or @lanes[other] == (old @lanes)[other] }
   claim lane.agree_except_on(@lanes[judge], (old @lanes)[judge], candidate)
 
-  // Once the order is fixed, no move is refused, and an abstention is always recorded.
+  // Once the order is fixed this never fails, though a move that the lane refuses does nothing.
+  // An abstention is always recorded.
   claim succeeds == @is_order_fixed
   claim if succeeds and move is :abstain { @lanes[judge].standing(candidate) is :abstained }
 

@@ -21,7 +21,12 @@ pub fn Lane.standing(self, candidate: Size) -> Standing { @standings.get(candida
 
 pub fn Lane.is_ranked(self, candidate: Size) -> Bool { @standing(candidate) is :ranked(_) }
 
+// Returns whether nobody is ranked or abstained on now. The lane may still have been started.
 pub fn Lane.is_empty(self) -> Bool { @standings.all(standing => standing is :unplaced) }
+
+// Returns whether anyone has been placed, even if they were unplaced again. Undo takes that back,
+// and the jury's file doesn't keep it for a lane that's empty.
+pub fn Lane.is_started(self) -> Bool { not @standings.is_empty() }
 
 pub fn Lane.prefers(self, better: Size, worse: Size) -> Bool {
   // A judge has no say between two candidates without ranking both.

@@ -56,6 +56,7 @@ fn group(jury: Jury, ranking: Ranking, title: Str, members: [Size]) -> Group {
 
 // Those who may be admitted get a note if no more than half of the judges ranked them.
 fn limited_group(jury: Jury, ranking: Ranking, title: Str, members: [Size], limit: Size) -> Group {
+  // The proof that the notice agrees with the Offers screen (in notice.stet) relies on these.
   claim result.title.starts_with(title)
   claim result.entries.size == members.size
   claim every at, entry in result.entries { entry.candidate == members[at] }

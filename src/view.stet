@@ -42,7 +42,7 @@ pub fn show(edit app: App) {
   if ui.is_pressed(:char('s')) { app.save_request = SaveRequest { document: :ranking } }
   if ui.is_pressed(:char('q')) { ui.quit() }
 
-  if app.message.is_empty() or app.screen is :offers {
+  if app.message.is_empty() or keeps_hints_with_message(app.screen) {
     widgets.key_hints([("↑↓←→", "cursor"), ("u", "undo"), ("s", "save the ranking"), ("q", "quit")])
   }
 
@@ -50,6 +50,10 @@ pub fn show(edit app: App) {
 
   show_dialog(edit app)
 }
+
+// A message usually takes the place of the last line of hints. The chair finishes on the Offers
+// screen, though, and once the notice is saved still needs the keys to save the ranking and quit.
+fn keeps_hints_with_message(screen: Screen) -> Bool { screen is :offers }
 
 fn show_dialog(edit app: App) {
   match app.dialog else return {

@@ -128,11 +128,11 @@ fn top_to_bottom(lane: Lane, count: Size) -> List<Size> {
     + lane.candidates_with(:abstained, count)
 }
 
-// A lane that hasn't been started is entered at its top. In any other, the cursor stays on the same
-// candidate, to make judges easy to compare.
+// A lane that hasn't been started is entered at its top. In any other, even one that's empty again,
+// the cursor stays on the same candidate, to make judges easy to compare.
 fn change_lane(edit app: App, step: Int) {
   app.judge = stepped(app.judge, step, app.jury().lanes.size)
-  if app.jury().lanes[app.judge].standings.is_empty() { app.candidate = 0 }
+  if not app.jury().lanes[app.judge].is_started() { app.candidate = 0 }
 }
 
 // Once a candidate has been placed, the cursor goes on to another who is waiting.

@@ -10,7 +10,7 @@ pub fn show(edit app: App) {
   ui.with_size((_, height) => {
     // However many are borderline, their names mustn't push the groups off the screen.
     ui.scroll("summary", takes_focus: false, height: :at_most(height / 3), () => {
-      for line in app.offers_wording.lines { ui.text(line) }
+      for line in app.screen_text.offers.lines { ui.text(line) }
     })
 
     offers = app.jury().offers.with_noun("offer", "offers")
@@ -29,7 +29,7 @@ pub fn show(edit app: App) {
 
 fn rows(app: App) -> List<Row> {
   var rows = List<Row>()
-  for group in app.offers_wording.groups {
+  for group in app.screen_text.offers.groups {
     widgets.add_heading(edit rows, group.title, Style { bold: true })
     for entry in group.entries {
       number = entry.place.map(at => "{at + 1}") else ""
@@ -48,7 +48,8 @@ fn handle_keys(edit app: App) {
   if ui.is_pressed(:char('w')) { app.open_dialog(:set_number(:waiting_list)) }
   if ui.is_pressed(:char('p')) { app.save_request = SaveRequest { document: :notice } }
 
-  shown = app.offers_wording.groups.flat_map(group => group.entries.map(entry => entry.candidate))
+  shown =
+    app.screen_text.offers.groups.flat_map(group => group.entries.map(entry => entry.candidate))
   if widgets.arrow_step() is some(step) and not shown.is_empty() { app.step_through(shown, step) }
 
   // Until the order is fixed, the refusal is given even if there are no candidates yet.

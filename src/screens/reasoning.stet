@@ -5,7 +5,7 @@ import /src/app { App, ReportLine }
 import ./widgets
 
 pub fn show(app: App) {
-  lines = app.report_lines.value
+  lines = app.screen_text.report
   ui.panel("Reasoning", padding: (1, 0), border_style: widgets.accent, () => {
     ui.scroll_list("report", lines.size, at => {
       ui.text(lines[at].text, style: if lines[at].is_title { widgets.accent } else { Style {} })
