@@ -78,7 +78,7 @@ The screen names the *borderline* contenders, whose offer the tie-break order ma
 If either number is above 0 or anyone has withdrawn, the saved ranking has all of this in a section, OFFERS.
 
 ## Saving the ranking and the notice
-Only `s` saves the ranking, and only `p` on the Offers screen saves the notice, so press them again after a change. When you leave, the program warns if either file doesn't match the jury.
+Only `s` saves the ranking, and only `p` on the Offers screen saves the notice, so press them again after a change. When you leave, the program warns if a saved ranking or notice doesn't match the jury.
 
 The notice goes beside the ranking's file, with "-notice" before the last dot of the name. It isn't saved while the ranking is provisional, or while nobody is offered or waiting.
 
@@ -89,7 +89,7 @@ The compiler proves the following for any number of judges and candidates.
 
 **The count is fair.** Anyone who beats every other ranked candidate head to head comes first. The ranking has each ranked candidate once, and follows every majority except those that would close a circle with the ones accepted before them. A judge who abstains on a candidate changes none of that candidate's head-to-head scores, though how that judge ranks the others can still change the candidate's place.
 
-**The tie rule can't act unseen.** It's applied as described above, and every use of it is listed, with whether it made a difference and whom it helped. If none made a difference, every tie-break order gives the same ranking. Once that order is fixed, no edit, renaming or undo moves anyone in it.
+**The tie rule can't act unseen.** It's applied as described above, and every use of it is listed, with whether it made a difference and whom it helped. If none made a difference, every tie-break order gives the same ranking. Once that order is fixed, no edit, renaming or undo moves anyone in it. Undo can take a late candidate off its end, but never once a judge has ranked them.
 
 **Nobody is passed over.** The offers and the waiting list go to the contenders strictly in ranking order. A withdrawal changes no place, and leaves no other candidate worse off. For anyone who isn't borderline, every tie-break order agrees on whether they get an offer.
 

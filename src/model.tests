@@ -1,5 +1,5 @@
-// Compares the count with a slow and obvious one, written from SPEC.md and NOTES.md, which calls
-// none of the program's code.
+// Compares the count with a slow and obvious one, written from SPEC.md, README.md and NOTES.md,
+// which calls none of the program's code.
 import random
 import ./decisions { Decision, Verdict }
 import ./jury { Jury }

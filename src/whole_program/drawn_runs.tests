@@ -81,7 +81,7 @@ fn Output.could_be(self, text: Str) -> Bool {
 }
 
 // What a document's file should hold, and what the chair should be asked, by the rules in
-// README.md.
+// README.md and NOTES.md.
 type ExpectedFile {
   document: Output,
   contents: Text? = none,
